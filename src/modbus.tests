@@ -1,0 +1,23 @@
+test "a reply carries its request's transaction and unit" {
+  header = parse_header([0x12, 0x34, 0, 0, 0, 6, 17]) else panic("that's a header")
+  expect header.body_size == 5
+  expect header.frame_reply([0x83, 2]) == [0x12, 0x34, 0, 0, 0, 3, 17, 0x83, 2]
+}
+
+test "a header needs protocol 0 and a length from 2 to 254" {
+  expect parse_header([0, 1, 0, 0, 0, each(2, 254), 1]) is not none
+  expect parse_header([0, 1, 0, 0, 0, each(0, 1, 255), 1]) is none
+  expect parse_header([0, 1, 0, 0, 1, 6, 1]) is none
+  expect parse_header([0, 1, 0, 1, 0, 6, 1]) is none
+}
+
+test "a read asks for 1 to 125 registers" {
+  expect parse_request([3, 0, 0x6B, 0, 3]) == :read(:holding, 107, 3)
+  expect parse_request([4, 0xFF, 0xFF, 0, 125]) == :read(:input, 65_535, 125)
+  expect parse_request([3, 0, 0, 0, each(0, 126)]) fails :illegal_value
+  expect parse_request([3, 0, 0, 0]) fails :illegal_value
+  expect parse_request([3, 0, 0, 0, 1, 0]) fails :illegal_value
+}
+
+expect parse_request([1, 0, 0, 0, 1]) fails :illegal_function
+expect read_reply(3, [0x022B, 0, 0x64]) == [3, 6, 0x02, 0x2B, 0, 0, 0, 0x64]
