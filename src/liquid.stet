@@ -1,0 +1,37 @@
+// A body of liquid, and how two of them blend.
+import json { Json }
+import ./units { Amount, Celsius, Litres, Percent }
+
+// The concentration is of one solute, by volume.
+pub data Liquid is Json { litres: Litres, celsius: Celsius, concentration: Percent }
+
+pub fn Liquid.blended_with(self, added: Liquid) -> Liquid {
+  require @litres + added.litres <= 1_000_000
+  claim result.litres == @litres + added.litres
+  claim is_between(result.celsius, @celsius, added.celsius)
+  claim is_between(result.concentration, @concentration, added.concentration)
+
+  if added.litres == 0 { return self }
+  litres = @litres + added.litres
+  Liquid {
+    litres,
+    celsius: move_toward(@celsius, added.celsius, added.litres.units, litres.units),
+    concentration: move_toward(
+      @concentration, added.concentration, added.litres.units, litres.units,
+    ),
+  }
+}
+
+pub spec fn is_between(value: Amount, a: Amount, b: Amount) -> Bool {
+  a <= value <= b or b <= value <= a
+}
+
+// Goes `part / whole` of the way from one temperature or concentration to another. It rounds toward
+// the target, so that a slow approach gets there and doesn't stall just short.
+pub fn move_toward(from: Percent, to: Percent, part: Int, whole: Int) -> Percent {
+  require 0 <= part <= whole, whole >= 1
+  claim is_between(result, from, to)
+
+  step = (to - from).abs().units.mul_div(part, whole, :up) else never
+  if from <= to { from + Amount.units(step) } else { from - Amount.units(step) }
+}
