@@ -1,4 +1,4 @@
-import ./samples { float }
+import ./units { float }
 
 test "a blend is weighted by volume" {
   water = Liquid { litres: 300, celsius: 10, concentration: 0 }

@@ -1,19 +1,32 @@
 // The equipment, as the map file describes it. None of this changes while the server runs.
 import json { Json }
 import ./liquid { Liquid }
-import ./units { Celsius, Litres, LitresPerMinute, Percent, ticks_per_minute }
+import ./units {
+  Amount, Celsius, Kilowatts, Litres, LitresPerMinute, Percent, tick, ticks_per_minute,
+}
 
 // A flow is what a valve passes when it's fully open.
 pub data Inlet { name: Text, flow: LitresPerMinute, celsius: Celsius, concentration: Percent }
 
+pub data Heater {
+  kilowatts: Kilowatts,
+  covered_litres: Litres,  // With less than this in the tank, the heater is uncovered.
+  trip_celsius: Celsius,
+} where covered_litres >= 0.001, "covered_litres must be at least 0.001"
+
 pub data Plant is Json {
   capacity_litres: Litres,
+  high_level_litres: Litres,
+  room_celsius: Celsius,
   start: Liquid,
   inlets: List<Inlet>,
   drain_flow: LitresPerMinute,
+  heater: Heater,
 }
-  where capacity_litres > 0, "capacity_litres must be more than 0",
-    start.litres <= capacity_litres, "start.litres can't be more than capacity_litres"
+  where start.litres <= capacity_litres, "start.litres can't be more than capacity_litres",
+    high_level_litres <= capacity_litres, "high_level_litres can't be more than capacity_litres",
+    heater.covered_litres < high_level_litres,
+    "heater.covered_litres must be below high_level_litres"
 
 // What a valve passes in one tick.
 pub fn litres_per_tick(flow: LitresPerMinute, opening: Percent) -> Litres {
@@ -23,4 +36,18 @@ pub fn litres_per_tick(flow: LitresPerMinute, opening: Percent) -> Litres {
   Litres.units(
     flow.units.mul_div(opening.units, fully_open.units * ticks_per_minute, :half_even) else never
   )
+}
+
+// Every liquid is taken to hold heat as water does.
+const kilojoules_per_litre_degree = 4.186
+
+// The temperature after one tick of heating. It stops at boiling, and nothing boils away.
+pub fn Heater.warm(self, liquid: Liquid, power: Percent) -> Celsius {
+  require liquid.litres >= @covered_litres
+
+  kilojoules = units.float(@kilowatts) * units.float(power) / 100 * tick.float_seconds()
+  degrees = kilojoules / (kilojoules_per_litre_degree * units.float(liquid.litres))
+  rise =
+    Amount.from_float(degrees, :half_even) else panic("a millilitre rises by under 3e6 degrees")
+  min(liquid.celsius + rise, 100)
 }

@@ -1,27 +1,53 @@
 // The tank: what's in it, how its controls are set, and what a tick of time does.
-import ./liquid { Liquid }
+import ./liquid { Liquid, move_toward }
 import ./plant { Plant, litres_per_tick }
-import ./units { Percent }
+import ./units { Percent, ticks_per_minute }
+
+// The time constant of the heat that the tank exchanges with the room.
+const cooling_ticks = 60 * ticks_per_minute
 
 // An inlet is known by its position in the plant's list.
-pub type Control = inlet(Size) | drain
+pub type Control = inlet(Size) | drain | heater
 
-pub data Controls { inlets: List<Percent>, drain: Percent = 0 }
+pub data Controls { inlets: List<Percent>, drain: Percent = 0, heater: Percent = 0 }
 
 pub fn Controls.get(self, control: Control) -> Percent {
   match control {
     :inlet(index) => @inlets[index]
     :drain => @drain
+    :heater => @heater
+  }
+}
+
+pub type Trip = high_level | dry_heater | overheat
+
+// Whether the liquid is past the trip's mark.
+fn Trip.has_cause(self, plant: Plant, liquid: Liquid) -> Bool {
+  match self {
+    :high_level => liquid.litres >= plant.high_level_litres
+    :dry_heater => liquid.litres < plant.heater.covered_litres
+    :overheat => liquid.celsius >= plant.heater.trip_celsius
+  }
+}
+
+// Whether everything that the trip shuts off is off.
+fn Trip.allows(self, controls: Controls) -> Bool {
+  match self {
+    :high_level => controls.inlets.all(opening => opening == 0)
+    :dry_heater | :overheat => controls.heater == 0
   }
 }
 
 // All that one write asks for. It has no order, so its parts can only be judged together.
-pub data Command { settings: Map<Control, Percent> = Map() }
+pub data Command { settings: Map<Control, Percent> = Map(), resets: Set<Trip> = Set() }
+
+pub type Refusal = heater_uncovered | held_off_by(Trip) | cause_remains(Trip)
 
 fn Controls.after(self, command: Command) -> Controls {
   Controls {
     inlets: List.filled_by(@inlets.size, i => command.settings.get(:inlet(i)) else @inlets[i]),
     drain: command.settings.get(:drain) else @drain,
+    heater: command.settings.get(:heater) else @heater,
   }
 }
 
@@ -29,20 +55,80 @@ pub type Tank {
   pub readonly plant: Plant,
   pub readonly liquid: Liquid,
   pub readonly controls: Controls,
+  pub readonly trips: Set<Trip>,
 }
   claim @controls.inlets.size == @plant.inlets.size
 
   // The tank never overflows.
   claim @liquid.litres <= @plant.capacity_litres
 
+  // The heater is never on while it's uncovered.
+  claim if @controls.heater > 0 { @liquid.litres >= @plant.heater.covered_litres }
+
 pub fn Tank.new(take plant: Plant) -> Tank {
-  controls = Controls { inlets: List.filled(plant.inlets.size, Percent(0)) }
-  Tank { liquid: plant.start, controls, plant }
+  var controls = Controls { inlets: List.filled(plant.inlets.size, Percent(0)) }
+  var trips = Set<Trip>()
+  latch_trips(plant, plant.start, edit controls, edit trips)
+  Tank { liquid: plant.start, controls, trips, plant }
 }
 
-pub fn Tank.obey(edit self, command: Command) { @controls = @controls.after(command) }
+// Judges the tank as the whole command would leave it, and only then changes it.
+pub fn Tank.obey(edit self, command: Command) fails Refusal {
+  controls = @controls.after(command)
+  for trip in Trip.all {
+    if not @trips.has(trip) { continue }
+    if command.resets.has(trip) {
+      if trip.has_cause(@plant, @liquid) { fail Refusal.cause_remains(trip) }
+    } else if not trip.allows(controls) {
+      fail Refusal.held_off_by(trip)
+    }
+  }
 
-pub fn Tank.tick(edit self) { @liquid = after_flow(@plant, @controls, @liquid) }
+  if controls.heater > @controls.heater and @would_uncover_heater(controls) {
+    fail Refusal.heater_uncovered
+  }
+
+  @trips = @trips.difference(command.resets)
+  @controls = controls
+}
+
+// This looks one tick ahead, so that heat isn't accepted only to trip before it has done anything.
+fn Tank.would_uncover_heater(self, controls: Controls) -> Bool {
+  next = after_flow(@plant, controls, @liquid)
+  min(@liquid.litres, next.litres) < @plant.heater.covered_litres
+}
+
+pub fn Tank.tick(edit self) {
+  var liquid = after_flow(@plant, @controls, @liquid)
+  liquid.celsius = move_toward(liquid.celsius, @plant.room_celsius, 1, cooling_ticks)
+
+  // If the flow has just uncovered the heater, it gives no heat, and trips below.
+  if liquid.litres >= @plant.heater.covered_litres {
+    liquid.celsius = @plant.heater.warm(liquid, @controls.heater)
+  }
+
+  @liquid = liquid
+  latch_trips(@plant, liquid, edit @controls, edit @trips)
+}
+
+// A trip sets what it shuts off to 0, so that a reset never starts anything by itself.
+fn latch_trips(plant: Plant, liquid: Liquid, edit controls: Controls, edit trips: Set<Trip>) {
+  if Trip.high_level.has_cause(plant, liquid) {
+    trips.add(:high_level)
+    controls.inlets = List.filled(controls.inlets.size, Percent(0))
+  }
+
+  // A low level is no fault while the heater is off.
+  if Trip.dry_heater.has_cause(plant, liquid) and controls.heater > 0 {
+    trips.add(:dry_heater)
+    controls.heater = 0
+  }
+
+  if Trip.overheat.has_cause(plant, liquid) {
+    trips.add(:overheat)
+    controls.heater = 0
+  }
+}
 
 // The liquid after the valves have run for one tick. The drain goes first, to make room.
 fn after_flow(plant: Plant, controls: Controls, before: Liquid) -> Liquid {

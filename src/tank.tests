@@ -1,13 +1,14 @@
-import ./samples { float, plant_holding }
-import ./units { Litres }
+import ./plant { Heater }
+import ./samples { plant_holding }
+import ./units { Litres, float }
 
 const water = Control.inlet(0)
 const brine = Control.inlet(1)
 
 fn tank_holding(litres: Litres) -> Tank { Tank(plant_holding(litres)) }
 
-fn Tank.set(edit self, settings: [(Control, Percent)]) {
-  @obey(Command { settings: Map.of_pairs(settings) })
+fn Tank.set(edit self, settings: [(Control, Percent)], resets: [Trip] = []) {
+  @obey(Command { settings: Map.of_pairs(settings), resets: Set.of(resets) })
 }
 
 fn Tank.run(edit self, seconds: Int) {
@@ -50,8 +51,89 @@ test "flushing follows the textbook curve for a stirred tank" {
 }
 
 test "a full tank takes no more" {
-  var tank = tank_holding(999.5)
+  var tank = Tank(Plant { ..plant_holding(999.5), high_level_litres: 1000 })
   tank.set([(water, 100), (brine, 100)])
   tank.run(1)
   expect tank.liquid.litres == 1000
+}
+
+test "the heater warms by its power over the volume, and the room cools" {
+  var tank = tank_holding(200)
+  tank.set([(:heater, 50)])
+  tank.run(40)
+  expect float(tank.liquid.celsius).is_near(30, 0.1)
+  tank.set([(:heater, 0)])
+  tank.run(3600)
+  expect float(tank.liquid.celsius).is_near(20 + 10 * (-1.0).exp(), 0.1)
+}
+
+test "the heater is refused below its mark, along with the rest of the command" {
+  var tank = tank_holding(each(0, 99.999999999))
+  before = copy tank
+  expect tank.set([(water, 100), (:heater, 1)]) fails :heater_uncovered
+  expect tank == before
+}
+
+test "at its mark, the heater is judged by the valves of the same command" {
+  var tank = tank_holding(100)
+  expect tank.set([(:heater, 100), (:drain, 50)]) fails :heater_uncovered
+  tank.set([(:heater, 100), (:drain, 50), (water, 50)])
+  tank.run(1)
+  expect tank.controls.heater == 100
+}
+
+test "draining trips the heater, which stays off until it's covered and reset" {
+  var tank = tank_holding(100)
+  tank.set([(:heater, 100)])
+  tank.set([(:drain, 100)])
+  tank.tick()
+  expect tank.trips.keys() == [:dry_heater] and tank.controls.heater == 0
+  expect tank.liquid.celsius == 20
+  expect tank.set([], [:dry_heater]) fails :cause_remains(:dry_heater)
+
+  tank.set([(:drain, 0), (water, 100)])
+  tank.run(5)
+  expect tank.set([(:heater, 100)]) fails :held_off_by(:dry_heater)
+  tank.set([(:heater, 100)], [:dry_heater])
+  expect tank.trips.is_empty() and tank.controls.heater == 100
+}
+
+test "a high level shuts the inlets, and a reset doesn't open them" {
+  var tank = tank_holding(890)
+  tank.set([(water, 100), (brine, 100)])
+  tank.run(5)
+  expect tank.liquid.litres == 900 and tank.trips.keys() == [:high_level]
+  expect tank.set([], [:high_level]) fails :cause_remains(:high_level)
+
+  tank.set([(:drain, 100)])
+  tank.run(1)
+  expect tank.set([(brine, 1)]) fails :held_off_by(:high_level)
+  tank.set([], Trip.all)
+  expect tank.trips.is_empty() and tank.controls.inlets == [0, 0]
+}
+
+test "overheating shuts the heater off until the tank has cooled" {
+  var tank = tank_holding(100)
+  tank.set([(:heater, 100)])
+  tank.run(62)
+  expect tank.trips.keys() == [:overheat] and tank.controls.heater == 0
+  expect tank.set([], [:overheat]) fails :cause_remains(:overheat)
+
+  tank.run(60)
+  expect tank.set([(:heater, 1)]) fails :held_off_by(:overheat)
+  tank.set([(:heater, 1)], [:overheat])
+}
+
+test "a tank that starts past a mark starts tripped" {
+  expect tank_holding(900).trips.keys() == [:high_level]
+  expect tank_holding(0).trips.is_empty()
+}
+
+test "the largest heater only boils the smallest tank" {
+  var plant = plant_holding(0.001)
+  plant.heater = Heater { kilowatts: 100_000, covered_litres: 0.001, trip_celsius: 100 }
+  var tank = Tank(plant)
+  tank.set([(:heater, 100)])
+  tank.tick()
+  expect tank.liquid.celsius == 100 and tank.trips.keys() == [:overheat]
 }
