@@ -1,20 +1,27 @@
 // The tank: what's in it, how its controls are set, and what a tick of time does.
 import ./liquid { Liquid, move_toward }
 import ./plant { Plant, litres_per_tick }
+import ./probe { Probe }
 import ./units { Percent, ticks_per_minute }
 
 // The time constant of the heat that the tank exchanges with the room.
 const cooling_ticks = 60 * ticks_per_minute
 
 // An inlet is known by its position in the plant's list.
-pub type Control = inlet(Size) | drain | heater
+pub type Control = inlet(Size) | drain | stirrer | heater
 
-pub data Controls { inlets: List<Percent>, drain: Percent = 0, heater: Percent = 0 }
+pub data Controls {
+  inlets: List<Percent>,
+  drain: Percent = 0,
+  stirrer: Percent = 0,
+  heater: Percent = 0,
+}
 
 pub fn Controls.get(self, control: Control) -> Percent {
   match control {
     :inlet(index) => @inlets[index]
     :drain => @drain
+    :stirrer => @stirrer
     :heater => @heater
   }
 }
@@ -47,6 +54,7 @@ fn Controls.after(self, command: Command) -> Controls {
   Controls {
     inlets: List.filled_by(@inlets.size, i => command.settings.get(:inlet(i)) else @inlets[i]),
     drain: command.settings.get(:drain) else @drain,
+    stirrer: command.settings.get(:stirrer) else @stirrer,
     heater: command.settings.get(:heater) else @heater,
   }
 }
@@ -54,6 +62,7 @@ fn Controls.after(self, command: Command) -> Controls {
 pub type Tank {
   pub readonly plant: Plant,
   pub readonly liquid: Liquid,
+  pub readonly probe: Probe,
   pub readonly controls: Controls,
   pub readonly trips: Set<Trip>,
 }
@@ -69,7 +78,7 @@ pub fn Tank.new(take plant: Plant) -> Tank {
   var controls = Controls { inlets: List.filled(plant.inlets.size, Percent(0)) }
   var trips = Set<Trip>()
   latch_trips(plant, plant.start, edit controls, edit trips)
-  Tank { liquid: plant.start, controls, trips, plant }
+  Tank { liquid: plant.start, probe: Probe(plant.start), controls, trips, plant }
 }
 
 // Judges the tank as the whole command would leave it, and only then changes it.
@@ -108,6 +117,7 @@ pub fn Tank.tick(edit self) {
   }
 
   @liquid = liquid
+  @probe.follow(liquid, @controls.stirrer)
   latch_trips(@plant, liquid, edit @controls, edit @trips)
 }
 

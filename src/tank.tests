@@ -137,3 +137,22 @@ test "the largest heater only boils the smallest tank" {
   tank.tick()
   expect tank.liquid.celsius == 100 and tank.trips.keys() == [:overheat]
 }
+
+test "a dose shows at the probe sooner when it's stirred" {
+  (stirrer, time_constant) = each((Percent(0), 60), (Percent(100), 3))
+  var plant = plant_holding(100)
+  plant.inlets[1].flow = 60_000
+  var tank = Tank(plant)
+  tank.set([(brine, 100), (:stirrer, stirrer)])
+  tank.tick()
+  expect tank.liquid.concentration == 10
+
+  tank.set([(brine, 0)])
+  tank.run(time_constant)
+  ticks = 10 * time_constant
+  caught_up = 1 - (1 - 1 / F64(ticks)).powi(ticks + 1)  // The dose's own tick counts too.
+  expect float(tank.probe.concentration).is_near(10 * caught_up, 1e-5)
+  expect float(tank.probe.celsius).is_near(20 + 20 * caught_up, 0.3)  // The room cools it a little.
+  tank.run(30 * time_constant)
+  expect tank.probe.concentration == 10
+}
