@@ -1,6 +1,10 @@
 // What several modules' tests share.
+import ./encoding { Encoding }
 import ./liquid { Liquid }
+import ./modbus { Area }
 import ./plant { Heater, Inlet, Plant }
+import ./points { Point }
+import ./register_map { Entry, RegisterMap }
 import ./units { Litres }
 
 // Each valve passes a litre a tick when it's fully open, and the heater warms 100 litres by a
@@ -17,5 +21,35 @@ pub fn plant_holding(litres: Litres) -> Plant {
     ],
     drain_flow: 600,
     heater: Heater { kilowatts: 418.6, covered_litres: 100, trip_celsius: 80 },
+  }
+}
+
+pub fn sample_map() -> RegisterMap {
+  whole = Encoding { format: :uint16 }
+  float = Encoding { format: :float32 }
+  rows: List<(Area, Int, Point, Encoding)> = [
+    (:holding, 0, :control(:inlet(0)), whole),
+    (:holding, 1, :control(:inlet(1)), Encoding { format: :uint16, scale: 10 }),
+    (
+      :holding,
+      2,
+      :control(:drain),
+      Encoding { format: :uint32, scale: 1000, word_order: :low_first },
+    ),
+    (:holding, 4, :control(:heater), whole),
+    (:holding, 5, :reset, whole),
+    (:holding, 6, :trips, whole),
+    (:holding, 65_534, :control(:stirrer), float),
+    (:input, 0, :reading(:level), Encoding { format: :uint16, scale: 100 }),
+    (:input, 1, :reading(:volume), Encoding { format: :uint32, scale: 1000 }),
+    (:input, 3, :reading(:temperature), float),
+    (:input, 5, :reading(:concentration), whole),
+    (:input, 6, :control(:heater), whole),
+  ]
+  RegisterMap {
+    entries: Map.of(
+      rows,
+      ((area, address, point, encoding)) => ((area, address), Entry { point, encoding }),
+    ),
   }
 }
