@@ -1,26 +1,33 @@
-// mixing-tank --listen HOST:PORT
+// mixing-tank --listen HOST:PORT --map FILE
 //
 // Plays a mixing tank over Modbus TCP.
 
 import cli
 import net
+import settings
 import tasks
 import server/listener
+import ./map_file { MapFile }
 import ./talk
+import ./tank { Tank }
 
 data Options is cli.Cli {
   listen: net.Address,  // where callers connect
+  map: cli.File,        // the JSON file that describes the tank and its registers
 }
 
-// The exit code is 2 for a bad option, and 1 for any other failure.
+// The exit code is 2 for a bad option or map file, and 1 for any other failure.
 fn main() {
-  Options { listen: address } = cli.read<Options>("mixing-tank")
+  Options { listen: address, map: map_path } = cli.read<Options>("mixing-tank")
+  file = settings.json_file<MapFile>(map_path.path())
+  map = file.register_map() catch bad_row { fail settings.invalid("--map", "{bad_row}") }
+  tank = Tank(file.plant)
   has_listened = listener.serve(
     address.host,
     address.port,
     talk.options,
     port => Console.line("listening on {address.line_with_port(port)}"),
-    connection => talk.handle_connection(edit connection),
+    connection => talk.handle_connection(edit connection, map, tank),
     talk.send_goodbye,
   )
   if not has_listened { tasks.quit(1) }

@@ -5,6 +5,9 @@ import ./units {
   Amount, Celsius, Kilowatts, Litres, LitresPerMinute, Percent, tick, ticks_per_minute,
 }
 
+// Every tick visits every inlet.
+const max_inlets = 1000
+
 // A flow is what a valve passes when it's fully open.
 pub data Inlet { name: Text, flow: LitresPerMinute, celsius: Celsius, concentration: Percent }
 
@@ -25,6 +28,8 @@ pub data Plant is Json {
 }
   where start.litres <= capacity_litres, "start.litres can't be more than capacity_litres",
     high_level_litres <= capacity_litres, "high_level_litres can't be more than capacity_litres",
+    inlets.size <= max_inlets, "there can be at most 1,000 inlets",
+    Set.of(inlets.map(inlet => inlet.name)).size == inlets.size, "two inlets have the same name",
     heater.covered_litres < high_level_litres,
     "heater.covered_litres must be below high_level_litres"
 
