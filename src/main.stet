@@ -8,8 +8,8 @@ import settings
 import tasks
 import server/listener
 import ./map_file { MapFile }
+import ./state { Shared }
 import ./talk
-import ./tank { Tank }
 
 data Options is cli.Cli {
   listen: net.Address,  // where callers connect
@@ -21,14 +21,15 @@ fn main() {
   Options { listen: address, map: map_path } = cli.read<Options>("mixing-tank")
   file = settings.json_file<MapFile>(map_path.path())
   map = file.register_map() catch bad_row { fail settings.invalid("--map", "{bad_row}") }
-  tank = Tank(file.plant)
-  has_listened = listener.serve(
-    address.host,
-    address.port,
-    talk.options,
-    port => Console.line("listening on {address.line_with_port(port)}"),
-    connection => talk.handle_connection(edit connection, map, tank),
-    talk.send_goodbye,
-  )
-  if not has_listened { tasks.quit(1) }
+  with Shared = state.new(file.plant) {
+    has_listened = listener.serve(
+      address.host,
+      address.port,
+      talk.options,
+      port => Console.line("listening on {address.line_with_port(port)}"),
+      connection => talk.handle_connection(edit connection, map),
+      talk.send_goodbye,
+    )
+    if not has_listened { tasks.quit(1) }
+  }
 }

@@ -1,6 +1,7 @@
 // These tests run the real main on a simulated network and clock, so a wait takes no time and a
 // race can be repeated.
-import server/scenarios { checkpoint, send_sigterm, start, write_bytes }
+import tasks
+import server/scenarios { checkpoint, close, send_sigterm, start, write_bytes }
 
 const brine_map: [u8] = embed "../maps/brine.json"
 const arguments: List<Text> = ["--listen", "127.0.0.1:8090", "--map", "map.json"]
@@ -25,6 +26,24 @@ fn ask(connection: Str, body: [u8]) -> List<u8> {
   reply[7..]
 }
 
+fn write_request(address: u8, words: [u16]) -> List<u8> {
+  var body: List<u8> = [16, 0, address, 0, u8(words.size), u8(2 * words.size)]
+  for word in words { body.put_be16(word) }
+  body
+}
+
+fn write(connection: Str, address: u8, words: [u16]) {
+  expect ask(connection, write_request(address, words)) == [16, 0, address, 0, u8(words.size)]
+}
+
+fn read(connection: Str, function: u8, address: u8, count: u8) -> List<u16> {
+  reply = ask(connection, [function, 0, address, 0, count])
+  expect reply[..2] == [function, 2 * count] and reply.size == 2 + 2 * count
+  List.filled_by(count, i => reply.be16(2 + 2 * i) else panic("the size was checked"))
+}
+
+const holding: u8 = 3
+const input: u8 = 4
 const read_level: List<u8> = [4, 0, 0, 0, 1]
 
 test "an exception leaves the connection open" with scenarios {
@@ -88,5 +107,34 @@ test "a bad map file stops the start, and the log says why" with scenarios {
     start(arguments)
     expect since.exit_codes() == [2]
     expect since.was_logged(message)
+  })
+}
+
+test "callers share one tank, and a refused write leaves it alone" with scenarios {
+  with_server(() => {
+    expect ask("a", [6, 0, 3, 1, 0xF4]) == [6, 0, 3, 1, 0xF4]
+    expect ask("a", write_request(0, [1000, 0, 0, 0, 0x42C8, 0])) == [0x90, 4]
+    expect read("b", holding, 0, 7) == [0, 0, 0, 500, 0, 0, 0]
+  })
+}
+
+test "a write that's cut off changes nothing" with scenarios {
+  with_server(() => {
+    request = frame(1, write_request(0, [1, 2, 3]))
+    _ = write_bytes("a", request[..request.size - 1], 1s)
+    close("a")
+    expect read("b", holding, 0, 3) == [0, 0, 0]
+  })
+}
+
+// With `only: []` there are no faults, and just the order of the server's tasks changes.
+test "callers who write at once never see a mixture of their writes" with scenarios {
+  with_server(() => {
+    seen = simulate(only: [], () => tasks.map_index(3, i => {
+      write("caller-{i}", 0, [u16(i + 1); 4])
+      read("caller-{i}", holding, 0, 4)
+    }))
+
+    for words in seen { expect words[0] > 0 and words == [words[0]; 4] }
   })
 }

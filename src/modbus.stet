@@ -6,6 +6,7 @@ pub const header_size = 7
 // These limits are the protocol's own.
 const max_body_size = 253
 const max_read_count = 125
+const max_write_count = 123
 
 // The two areas of registers, each numbered from 0. Callers can only read the input registers.
 pub type Area = holding | input
@@ -14,6 +15,7 @@ pub table Exception | code: u8 {
   illegal_function  | 1
   illegal_address   | 2
   illegal_value     | 3
+  device_failure    | 4
 }
 
 // A body is a function code and its data.
@@ -46,12 +48,16 @@ pub fn Header.frame_reply(self, body: [u8]) -> List<u8> {
 
 pub type ReadCount = Int where 1 <= it <= max_read_count
 
-pub type Request = read(area: Area, start: u16, count: ReadCount)
+pub type Request =
+  | read(area: Area, start: u16, count: ReadCount)
+  | write(start: u16, words: List<u16>)
 
 pub fn parse_request(body: [u8]) -> Request fails Exception {
   request = match body.first() {
     some(3) => parse_read(:holding, body)
     some(4) => parse_read(:input, body)
+    some(6) => parse_write_one(body)
+    some(16) => parse_write_many(body)
     else => fail Exception.illegal_function
   }
 
@@ -61,6 +67,26 @@ pub fn parse_request(body: [u8]) -> Request fails Exception {
 fn parse_read(area: Area, body: [u8]) -> Request? {
   if body.size != 5 { return none }
   :read(area, try body.be16(1), try ReadCount.of(try body.be16(3)))
+}
+
+fn parse_write_one(body: [u8]) -> Request? {
+  if body.size != 5 { return none }
+  :write(try body.be16(1), [try body.be16(3)])
+}
+
+fn parse_write_many(body: [u8]) -> Request? {
+  count = Int(try body.be16(3))
+  byte_count = try body.get(5)
+  if not (1 <= count <= max_write_count) { return none }
+  if byte_count != 2 * count or body.size != 6 + 2 * count { return none }
+  :write(try body.be16(1), List.filled_by(count, i => body.be16(6 + 2 * i) else never))
+}
+
+// Both kinds of write echo their function, their address, and then their value or count.
+pub fn write_reply(request_body: [u8]) -> List<u8> {
+  require request_body.size >= 5
+
+  request_body[..5]
 }
 
 pub fn read_reply(function: u8, words: [u16]) -> List<u8> {

@@ -21,3 +21,20 @@ test "a read asks for 1 to 125 registers" {
 
 expect parse_request([1, 0, 0, 0, 1]) fails :illegal_function
 expect read_reply(3, [0x022B, 0, 0x64]) == [3, 6, 0x02, 0x2B, 0, 0, 0, 0x64]
+
+test "a write's count, byte count and size have to agree" {
+  expect parse_request([6, 0, 1, 0x12, 0x34]) == :write(1, [0x1234])
+  expect parse_request([16, 0, 1, 0, 2, 4, 0, 10, 1, 2]) == :write(1, [10, 0x0102])
+  expect parse_request(concat([[16, 0, 1, 0, 123, 246], [0; 246]])) is :write(_, _)
+
+  bad: List<List<u8>> = [
+    [6, 0, 1, 0],
+    [6, 0, 1, 0, 0, 0],
+    [16, 0, 1, 0, 1],
+    [16, 0, 1, 0, 0, 0],
+    [16, 0, 1, 0, 1, 4, 0, 10],
+    [16, 0, 1, 0, 2, 4, 0, 10],
+    [16, 0, 1, 0, 1, 2, 0, 10, 0],
+  ]
+  for body in bad { expect parse_request(body) fails :illegal_value }
+}

@@ -57,3 +57,7 @@ pub fn Point.value(self, tank: Tank) -> Amount {
 }
 
 fn bits_of(trips: [Trip]) -> Amount { Amount(1) * trips.sum(trip => Int(trip_bit(trip))) }
+
+pub fn trips_in(bits: Amount) -> Set<Trip> {
+  Set.of(Trip.all.filter(trip => (bits.to_int(:down) & Int(trip_bit(trip))) != 0))
+}

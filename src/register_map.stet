@@ -1,8 +1,8 @@
-// Ties register addresses to points, and reads runs of them.
+// Ties register addresses to points, and reads and writes runs of them.
 import ./encoding { Encoding }
 import ./modbus { Area, Exception }
 import ./points { Point }
-import ./tank { Tank }
+import ./tank { Command, Tank }
 
 // One value, in one register or two.
 pub data Entry { point: Point, encoding: Encoding }
@@ -40,4 +40,25 @@ pub fn RegisterMap.read(self, tank: Tank, area: Area, start: u16, count: Size) -
   }
 
   words
+}
+
+// All the words are gathered into one command, which the tank obeys or refuses as a whole.
+pub fn RegisterMap.write(self, edit tank: Tank, start: u16, words: [u16]) fails Exception {
+  slots = @slots(:holding, start, words.size)
+  if not slots.all(slot => slot.entry.point.is_writable()) { fail Exception.illegal_address }
+
+  var command = Command {}
+  for slot in slots {
+    Entry { point, encoding } = slot.entry
+    own_words = words[slot.offset..slot.offset + slot.entry.size()]
+    value = encoding.decode(own_words, point.top(tank.plant)) else fail Exception.illegal_value
+    match point {
+      :control(control) => command.settings[control] = value
+      :reset => command.resets = points.trips_in(value)
+      :reading(_) | :trips => never
+    }
+  }
+
+  // Modbus has no closer code for a sound request that an interlock refuses.
+  tank.obey(command) catch _ { fail Exception.device_failure }
 }

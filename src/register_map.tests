@@ -1,4 +1,5 @@
 import ./samples { plant_holding, sample_map }
+import ./tank { Controls }
 
 test "a read gives each point in its own encoding" {
   tank = Tank(plant_holding(925.5))
@@ -22,4 +23,40 @@ test "addresses don't wrap around" {
   tank = Tank(plant_holding(0))
   expect sample_map().read(tank, :holding, 65_534, 2) == [0, 0]
   expect sample_map().read(tank, :holding, 65_534, 3) fails :illegal_address
+}
+
+test "a write sets every control that it covers" {
+  var tank = Tank(plant_holding(500))
+  sample_map().write(edit tank, 0, [10, 205, 0x2345, 0x0001, 40, 0])
+  expect tank.controls == Controls { inlets: [10, 20.5], drain: 74.565, heater: 40 }
+}
+
+test "one bad register refuses the whole write" {
+  cases: List<(u16, List<u16>, Exception)> = [
+    (0, [10, 1001], :illegal_value),
+    (0, [10, 10, 0, 0, 0, 8], :illegal_value),  // There's no such trip.
+    (0, [10, 10, 0], :illegal_address),         // This has half of the drain.
+    (3, [0, 0], :illegal_address),
+    (0, [10, 10, 0, 0, 0, 0, 0], :illegal_address),  // The trips are read-only.
+    (0, [101, 10, 0, 0, 0, 0, 0], :illegal_address),
+    (0, [10, 10, 0, 0, 1], :device_failure),  // The heater is uncovered.
+  ]
+  var tank = Tank(plant_holding(50))
+  for (start, words, exception) in cases {
+    sample_map().write(edit tank, start, words) catch refusal {
+      expect refusal == exception and tank == Tank(plant_holding(50))
+      continue
+    }
+
+    panic("{words} was accepted")
+  }
+}
+
+test "one write can reset a trip and open what it shut, though the reset comes later in it" {
+  var tank = Tank(plant_holding(900))
+  sample_map().write(edit tank, 2, [1000, 0])
+  tank.tick()
+  expect sample_map().write(edit tank, 0, [10, 0, 0, 0, 0, each(0, 6)]) fails :device_failure
+  sample_map().write(edit tank, 0, [10, 0, 0, 0, 0, each(1, 7)])
+  expect tank.trips.is_empty() and tank.controls == Controls { inlets: [10, 0] }
 }

@@ -2,10 +2,9 @@
 import net
 import tasks
 import server/listener
-import ./device
 import ./modbus
 import ./register_map { RegisterMap }
-import ./tank { Tank }
+import ./state
 
 pub const options: listener.Options = listener.Options {
   files_per_connection: 0,
@@ -13,14 +12,14 @@ pub const options: listener.Options = listener.Options {
   limits: tasks.Limits { cpu: :per_slice(10s), memory: 1 << 20 },
 }
 
-pub fn handle_connection(edit connection: listener.Connection, map: RegisterMap, tank: Tank) {
+pub fn handle_connection(edit connection: listener.Connection, map: RegisterMap) {
   loop {
     connection.mark_idle()  // A shutdown doesn't wait for a connection that is between requests.
 
     // A bad header closes the connection, since the client may be speaking some other protocol.
     header = modbus.parse_header(connection.read_exact(modbus.header_size)) else return
     body = connection.read_exact(header.body_size)
-    connection.send(header.frame_reply(device.answer(map, tank, body)))
+    connection.send(header.frame_reply(state.answer(map, body)))
   }
 }
 
