@@ -1,7 +1,7 @@
 // These tests run the real main on a simulated network and clock, so a wait takes no time and a
 // race can be repeated.
 import tasks
-import server/scenarios { checkpoint, close, send_sigterm, start, write_bytes }
+import server/scenarios { checkpoint, close, move_clock, send_sigterm, start, wait, write_bytes }
 
 const brine_map: [u8] = embed "../maps/brine.json"
 const arguments: List<Text> = ["--listen", "127.0.0.1:8090", "--map", "map.json"]
@@ -136,5 +136,62 @@ test "callers who write at once never see a mixture of their writes" with scenar
     }))
 
     for words in seen { expect words[0] > 0 and words == [words[0]; 4] }
+  })
+}
+
+fn float_of(high: u16, low: u16) -> F32 { F32.from_bits((u32(high) << 16) | u32(low)) }
+
+fn millilitres_in(words: [u16]) -> Int { Int(words[0]) * 65_536 + words[1] }
+
+test "a batch is filled, blended, heated and drained until the heater trips" with scenarios {
+  with_server(() => {
+    write("a", 0, [500, 1000, 0, 1000])  // That's 300 litres a minute each of water and brine.
+    wait(30s)
+    write("a", 0, [0, 0, 0, 1000, 0x42C8, 0])
+    wait(30s)
+
+    // 400 kW for 30 s warms 301 litres by 9.5 degrees, and the probe is about 3 s behind.
+    words = read("a", input, 0, 8)
+    expect words[0] == 3010 and millilitres_in(words[1..3]) == 301_000 and words[7] == 0
+    expect float_of(words[3], words[4]).is_near(28.6, 0.1)
+    expect float_of(words[6], words[5]).is_near(12, 0.001)
+
+    write("a", 2, [1000])
+    wait(30s)
+    expect read("a", input, 7, 1) == [2] and read("a", holding, 4, 2) == [0, 0]
+    expect ask("a", write_request(6, [2])) == [0x90, 4]
+
+    write("a", 0, [1000, 0, 0])
+    wait(30s)
+    expect read("a", input, 7, 1) == [2]
+    write("a", 4, [0x42C8, 0, 2])
+    expect read("a", input, 7, 1) == [0] and read("a", holding, 4, 2) == [0x42C8, 0]
+  })
+}
+
+test "the tank runs with nobody connected, and ignores the date" with scenarios {
+  with_server(() => {
+    write("a", 0, [1000])
+    close("a")
+    move_clock(-1h)
+    wait(2m)
+    expect read("b", input, 0, 1) == [9500] and read("b", input, 7, 1) == [1]
+  })
+}
+
+// The volume's high word changes at 65.536 litres, which the tank passes during these reads.
+test "callers who read a filling tank at once each see one instant" with scenarios {
+  with_server(() => {
+    write("a", 0, [1000, 1000])
+    wait(4s)
+    simulate(only: [], () => {
+      _ = tasks.map_index(
+        3,
+        i => for _ in 0..6 {
+          words = read("caller-{i}", input, 0, 3)
+          expect words[0] > 0 and millilitres_in(words[1..]) == 100 * Int(words[0])
+        },
+      )
+    })
   })
 }
