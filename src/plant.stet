@@ -35,7 +35,8 @@ pub data Plant is Json {
 
 // What a valve passes in one tick.
 pub fn litres_per_tick(flow: LitresPerMinute, opening: Percent) -> Litres {
-  claim if opening == 0 { result == 0 }
+  // It's the opening's share of a 600th of the flow, to the nearest billionth of a litre.
+  claim (result.units * 60_000_000_000_000 - flow.units * opening.units).abs() <= 30_000_000_000_000
 
   fully_open: Percent = 100
   Litres.units(

@@ -17,6 +17,10 @@ pub data Controls {
   heater: Percent = 0,
 }
 
+pub spec fn Controls.has(self, control: Control) -> Bool {
+  if control is :inlet(index) { index < @inlets.size }
+}
+
 pub fn Controls.get(self, control: Control) -> Percent {
   match control {
     :inlet(index) => @inlets[index]
@@ -74,6 +78,16 @@ pub type Tank {
   // The heater is never on while it's uncovered.
   claim if @controls.heater > 0 { @liquid.litres >= @plant.heater.covered_litres }
 
+  // A latched trip keeps off what it shut off.
+  claim if @trips.has(:high_level) {
+    every opening in @controls.inlets { opening == 0 }
+  }
+  claim if @trips.has(:dry_heater) or @trips.has(:overheat) { @controls.heater == 0 }
+
+  // No mark is reached without its trip.
+  claim if @liquid.litres >= @plant.high_level_litres { @trips.has(:high_level) }
+  claim if @liquid.celsius >= @plant.heater.trip_celsius { @trips.has(:overheat) }
+
 pub fn Tank.new(take plant: Plant) -> Tank {
   var controls = Controls { inlets: List.filled(plant.inlets.size, Percent(0)) }
   var trips = Set<Trip>()
@@ -83,6 +97,37 @@ pub fn Tank.new(take plant: Plant) -> Tank {
 
 // Judges the tank as the whole command would leave it, and only then changes it.
 pub fn Tank.obey(edit self, command: Command) fails Refusal {
+  claim if fails { identical(self, old self) }
+  claim identical(@plant, old @plant), @liquid == old @liquid, @probe == old @probe
+
+  // Every setting takes effect, and no other control moves.
+  claim if succeeds {
+    every control: Control {
+      if @controls.has(control) {
+        @controls.get(control) == (command.settings.get(control) else (old @controls).get(control))
+      }
+    }
+  }
+
+  // Just the trips that it names are reset.
+  claim if succeeds {
+    every trip: Trip {
+      @trips.has(trip) == ((old @trips).has(trip) and not command.resets.has(trip))
+    }
+  }
+
+  // Only a trip, or turning the heater up near its mark, can get a command refused.
+  claim if (old @trips).is_empty() {
+    fails
+      == ((command.settings.get(:heater) else 0) > old @controls.heater
+        and (old self).would_uncover_heater((old @controls).after(command)))
+  }
+
+  // Shutting things off is never refused.
+  claim if command.resets.is_empty() and every _, setting in command.settings { setting == 0 } {
+    succeeds
+  }
+
   controls = @controls.after(command)
   for trip in Trip.all {
     if not @trips.has(trip) { continue }
@@ -103,11 +148,25 @@ pub fn Tank.obey(edit self, command: Command) fails Refusal {
 
 // This looks one tick ahead, so that heat isn't accepted only to trip before it has done anything.
 fn Tank.would_uncover_heater(self, controls: Controls) -> Bool {
+  claim result
+    == (@liquid.litres < @plant.heater.covered_litres
+      or expected_volume(@plant, controls, @liquid) < @plant.heater.covered_litres.units)
+
   next = after_flow(@plant, controls, @liquid)
   min(@liquid.litres, next.litres) < @plant.heater.covered_litres
 }
 
 pub fn Tank.tick(edit self) {
+  // Time never resets a trip, and the heater never goes off without one.
+  claim every trip: Trip {
+    if (old @trips).has(trip) { @trips.has(trip) }
+  }
+
+  claim @controls.heater == old @controls.heater or @trips.has(:dry_heater) or @trips.has(:overheat)
+
+  // The level follows the valves, as far as there's liquid to drain and room to fill.
+  claim @liquid.litres.units == expected_volume(@plant, old @controls, old @liquid)
+
   var liquid = after_flow(@plant, @controls, @liquid)
   liquid.celsius = move_toward(liquid.celsius, @plant.room_celsius, 1, cooling_ticks)
 
@@ -140,14 +199,34 @@ fn latch_trips(plant: Plant, liquid: Liquid, edit controls: Controls, edit trips
   }
 }
 
+// What a tick should leave in the tank, in billionths of a litre.
+spec fn expected_volume(plant: Plant, controls: Controls, before: Liquid) -> Int {
+  left = max(before.litres.units - litres_per_tick(plant.drain_flow, controls.drain).units, 0)
+  min(left + inflow(plant, controls, plant.inlets.size), plant.capacity_litres.units)
+}
+
+// What the first `count` inlets pass in a tick.
+spec fn inflow(plant: Plant, controls: Controls, count: Int) -> Int {
+  claim result >= 0
+
+  if not (1 <= count <= min(plant.inlets.size, controls.inlets.size)) { return 0 }
+  last = litres_per_tick(plant.inlets[count - 1].flow, controls.inlets[count - 1])
+  inflow(plant, controls, count - 1) + last.units
+}
+
 // The liquid after the valves have run for one tick. The drain goes first, to make room.
 fn after_flow(plant: Plant, controls: Controls, before: Liquid) -> Liquid {
   require controls.inlets.size == plant.inlets.size, before.litres <= plant.capacity_litres
-  claim result.litres <= plant.capacity_litres
+  claim result.litres.units == expected_volume(plant, controls, before)
 
   drained = min(litres_per_tick(plant.drain_flow, controls.drain), before.litres)
   var liquid = Liquid { ..before, litres: before.litres - drained }
   for index, inlet in plant.inlets {
+    invariant liquid.litres.units == min(
+      (before.litres - drained).units + inflow(plant, controls, index),
+      plant.capacity_litres.units,
+    )
+
     room = plant.capacity_litres - liquid.litres
     liquid = liquid.blended_with(Liquid {
       litres: min(litres_per_tick(inlet.flow, controls.inlets[index]), room),
