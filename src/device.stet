@@ -7,6 +7,9 @@ import ./tank { Tank }
 pub fn answer(map: RegisterMap, edit tank: Tank, body: [u8]) -> List<u8> {
   require not body.is_empty()
 
+  // The tank changes only if the request is a write and the reply acknowledges it.
+  claim identical(tank, old tank) or (body[0] is 6 | 16 and result == body[..5])
+
   carry_out(map, edit tank, body) catch exception { modbus.exception_reply(body[0], exception) }
 }
 
