@@ -1,0 +1,146 @@
+import ./samples { plant_holding, sample_map }
+import ./units { Amount }
+
+test "any request gets its own function back, or an exception" (
+  function: u8,
+  address: u8,
+  rest: List<u8>,
+) {
+  var tank = Tank(plant_holding(100))
+  for code in [function, 3, 4, 6, 16] {
+    reply = answer(sample_map(), edit tank, concat([[code, 0, address], rest]))
+    expect reply[0] == code or (reply[0] == (code | 0x80) and reply.size == 2)
+  }
+}
+
+table Opening | percent: u16 {
+  shut        | 0
+  half        | 50
+  full        | 100
+}
+
+type TripBits = u16 where it <= 7
+
+data Write { water: Opening, brine: Opening, drain: Opening, heater: Opening, reset: TripBits }
+data Step { write: Write, ticks: u8 }
+
+// The sample plant, written from README.md alone. Its litres are halves, which floats hold exactly.
+data Model {
+  litres: F64,
+  celsius: F64 = 20,
+  concentration: F64 = 0,
+  probe_celsius: F64 = 20,
+  probe_concentration: F64 = 0,
+  water: F64 = 0,
+  brine: F64 = 0,
+  drain: F64 = 0,
+  heater: F64 = 0,
+  trips: u16 = 0,
+}
+
+fn share(opening: Opening) -> F64 { F64(opening.percent) / 100 }
+
+fn Model.accepts(edit self, write: Write) -> Bool {
+  (water, brine) = (share(write.water), share(write.brine))
+  (drain, heater) = (share(write.drain), share(write.heater))
+  cleared = @trips & write.reset
+  left = @trips & ~write.reset
+  if (cleared & 1) != 0 and @litres >= 900 { return false }
+  if (cleared & 2) != 0 and @litres < 100 { return false }
+  if (cleared & 4) != 0 and @celsius >= 80 { return false }
+  if (left & 1) != 0 and water + brine > 0 { return false }
+  if (left & 6) != 0 and heater > 0 { return false }
+  if heater > @heater and (@litres < 100 or @litres + water + brine - drain < 100) { return false }
+  self = Model { ..self, water, brine, drain, heater, trips: left }
+  true
+}
+
+fn Model.tick(edit self) {
+  kept = if @litres > @drain { @litres - @drain } else { 0.0 }
+  @litres = kept + @water + @brine
+  if @litres > 0 {
+    @celsius = (kept * @celsius + @water * 20 + @brine * 60) / @litres
+    @concentration = (kept * @concentration + @brine * 20) / @litres
+  }
+
+  @celsius += (20 - @celsius) * 0.1 / 3600
+  if @heater > 0 and @litres < 100 {
+    @trips |= 2
+    @heater = 0
+  }
+
+  if @heater > 0 { @celsius += @heater * 418.6 * 0.1 / (4.186 * @litres) }
+  if @celsius >= 80 {
+    @trips |= 4
+    @heater = 0
+  }
+
+  if @litres >= 900 {
+    @trips |= 1
+    @water = 0
+    @brine = 0
+  }
+
+  @probe_celsius += (@celsius - @probe_celsius) * 0.1 / 60
+  @probe_concentration += (@concentration - @probe_concentration) * 0.1 / 60
+}
+
+fn Write.request(self) -> List<u8> {
+  drain = u32(@drain.percent) * 1000
+  var body: List<u8> = [16, 0, 0, 0, 6, 12]
+  for word in [
+    @water.percent,
+    @brine.percent * 10,
+    u16.wrap(drain),
+    u16(drain >> 16),
+    @heater.percent,
+    @reset,
+  ] {
+    body.put_be16(word)
+  }
+
+  body
+}
+
+fn word(reply: [u8], index: Int) -> u16 { reply.be16(2 + 2 * index) else panic("a short reply") }
+fn pair(reply: [u8], index: Int) -> u32 { reply.be32(2 + 2 * index) else panic("a short reply") }
+
+// Each start is near one of the marks.
+table Start | litres: Int | celsius: Int {
+  empty     | 0           | 20
+  covered   | 100         | 20
+  hot       | 150         | 79
+  high      | 899         | 20
+}
+
+test "the registers agree with a plain model" (start: Start, steps: List<Step>) {
+  map = sample_map()
+  var plant = plant_holding(Amount(1) * start.litres)
+  plant.start.celsius = Amount(1) * start.celsius
+  var tank = Tank(plant)
+  var model = Model {
+    litres: F64(start.litres),
+    celsius: F64(start.celsius),
+    probe_celsius: F64(start.celsius),
+  }
+
+  for step in steps {
+    expected: List<u8> = if model.accepts(step.write) { [16, 0, 0, 0, 6] } else { [0x90, 4] }
+    expect answer(map, edit tank, step.write.request()) == expected
+    for _ in 0..step.ticks {
+      tank.tick()
+      model.tick()
+    }
+
+    inputs = answer(map, edit tank, [4, 0, 0, 0, 7])
+    expect F64(word(inputs, 0)) == model.litres * 10 and F64(pair(inputs, 1)) == model.litres * 1000
+    expect F64(F32.from_bits(pair(inputs, 3))).is_near(model.probe_celsius, 1e-4)
+    expect F64(word(inputs, 5)).is_near(model.probe_concentration, 0.5001)
+    expect F64(word(inputs, 6)) == model.heater * 100
+
+    holding = answer(map, edit tank, [3, 0, 0, 0, 7])
+    expect F64(word(holding, 0)) == model.water * 100
+      and F64(word(holding, 1)) == model.brine * 1000
+    expect word(holding, 5) == 0 and word(holding, 6) == model.trips
+  }
+}
