@@ -1,0 +1,113 @@
+#!/usr/bin/env python3
+"""Runs the built server over real sockets, with a Modbus client that shares none of its code.
+
+The map is the largest there can be: 1,000 inlets, and all 65,536 registers of both areas.
+"""
+import json
+import os
+import socket
+import struct
+import subprocess
+import time
+from concurrent.futures import ThreadPoolExecutor
+
+PORT = int(os.environ["PORT"])
+INLETS = 1000
+
+
+def largest_map():
+    inlets = [{"name": f"i{n}", "flow": 60, "celsius": 30, "concentration": 10} for n in range(INLETS)]
+    points = [f"inlet.i{n}" for n in range(INLETS)] + ["level"] * (65536 - INLETS)
+    return {
+        "plant": {
+            "capacity_litres": 1_000_000,
+            "high_level_litres": 1_000_000,
+            "room_celsius": 20,
+            "start": {"litres": 0, "celsius": 20, "concentration": 0},
+            "inlets": inlets,
+            "drain_flow": 1_000_000,
+            "heater": {"kilowatts": 100_000, "covered_litres": 1000, "trip_celsius": 100},
+        },
+        "holding": [
+            {"address": address, "point": point, "type": "uint16"} for address, point in enumerate(points)
+        ],
+        "input": [
+            {"address": address, "point": "volume", "type": "uint32", "scale": 1000,
+             "word_order": "low_first" if address % 4 else "high_first"}
+            for address in range(0, 65536, 2)
+        ],
+    }
+
+
+class Client:
+    def __init__(self, transaction=1):
+        self.socket = socket.create_connection(("127.0.0.1", PORT), timeout=30)
+        self.replies = self.socket.makefile("rb")
+        self.transaction = transaction
+
+    def ask(self, body):
+        self.socket.sendall(struct.pack(">HHHB", self.transaction, 0, len(body) + 1, 255) + body)
+        transaction, protocol, length, unit = struct.unpack(">HHHB", self.replies.read(7))
+        assert (transaction, protocol, unit) == (self.transaction, 0, 255)
+        return self.replies.read(length - 1)
+
+    def read(self, function, start, count):
+        reply = self.ask(struct.pack(">BHH", function, start, count))
+        assert reply[:2] == bytes([function, 2 * count]), reply
+        return struct.unpack(f">{count}H", reply[2:])
+
+    def write(self, start, words):
+        return self.ask(struct.pack(f">BHHB{len(words)}H", 16, start, len(words), 2 * len(words), *words))
+
+    def millilitres(self):
+        """Reads 62 copies of the volume, in both word orders, which all have to agree."""
+        words = self.read(4, 65536 - 128, 124)
+        assert words == (words[0], words[1], words[1], words[0]) * 31, words
+        return words[0] << 16 | words[1]
+
+
+def race(number):
+    client = Client(number)
+    for _ in range(20):
+        assert client.write(0, [number + 1] * 123) == struct.pack(">BHH", 16, 0, 123)
+        assert client.write(0, [0] * 122 + [101]) == bytes([0x90, 3])
+        words = client.read(3, 0, 123)
+        assert len(set(words)) == 1 and words[0] > 0, words
+        client.millilitres()
+
+
+def check_real_time(client):
+    """With every inlet open, the tank gains 1,000 litres a second."""
+    for start in range(0, INLETS, 100):
+        assert client.write(start, [100] * 100)[0] == 16
+    times = [time.monotonic()]
+    before = client.millilitres()
+    times.append(time.monotonic())
+    time.sleep(1.5)
+    times.append(time.monotonic())
+    seconds = (client.millilitres() - before) / 1e6
+    times.append(time.monotonic())
+    assert times[2] - times[1] - 0.1 <= seconds <= times[3] - times[0] + 0.1, (seconds, times)
+
+
+with open("map.json", "w") as file:
+    json.dump(largest_map(), file)
+command = [os.environ["PROGRAM"], "--listen", f"127.0.0.1:{PORT}", "--map", "map.json"]
+server = subprocess.Popen(command, stdout=subprocess.PIPE)
+try:
+    assert server.stdout.readline().startswith(b"listening on ")
+    for start in range(0, 65536, 125):
+        assert not any(Client().read(3, start, min(125, 65536 - start)))
+
+    # The listener turns away what begins as TLS, STUN or HTTP, and these ids look like those.
+    for transaction in [0x1603, 0x0001, 0x4745, 0x504F]:
+        Client(transaction).millilitres()
+
+    with ThreadPoolExecutor(100) as pool:
+        list(pool.map(race, range(100)))
+    check_real_time(Client())
+
+    server.terminate()
+    assert server.wait(10) == 0
+finally:
+    server.kill()
