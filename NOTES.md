@@ -12,3 +12,15 @@
 4. A trip stays latched until somebody resets it, and keeps off what it shut off.
 5. The tank gains and loses only what its valves let through, and never overflows. A blend is never stronger, weaker, hotter or colder than what went into it.
 6. A register means what my map says. A map that can't show a value's whole range is refused at the start.
+
+## Other rules
+- Every unit id is answered, and they all reach the same tank.
+- A frame whose protocol id isn't 0, or whose length isn't 2 to 254, closes the connection with no reply. So does a minute of silence.
+- If a write is wrong in several ways, its form is judged first, then its addresses, then its values, and then the interlocks.
+- Every control starts at 0. A tank that starts at or past its high-level or overheat mark starts tripped.
+- A reset turns nothing back on. Resetting a trip that isn't latched is accepted and does nothing, and a `reset` above 7 is out of range.
+- The overheat trip goes by the liquid and not the probe, so an unstirred tank can trip while it reads cooler than the mark. A hot inlet can trip it too.
+- Values are kept to nine decimal places. Writing what 0 or 100% reads as means exactly that, even if the scaling rounds it.
+- A point can be shown in any number of entries, but `reset` can't be an input register.
+- Flows don't depend on the level. In the tick that fills the tank to its capacity, the inlets that are listed first get the room that's left.
+- An empty tank keeps showing its last concentration, and its temperature drifts to the room's. The heater stops at 100 °C, and nothing boils away.
