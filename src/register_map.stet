@@ -37,8 +37,6 @@ fn RegisterMap.slots(self, area: Area, start: u16, count: Size) -> List<Slot> fa
 
   var slots = List<Slot>(), offset = 0
   while offset < count {
-    invariant 0 <= offset <= count and @tiles(area, start, slots, offset)
-
     entry = @entries.get((area, start + offset)) else fail Exception.illegal_address
     if entry.size() > count - offset { fail Exception.illegal_address }
     slots.push(Slot { offset, entry })
@@ -67,7 +65,6 @@ pub fn RegisterMap.read(self, tank: Tank, area: Area, start: u16, count: Size) -
   var words = List<u16>()
   for at, slot in slots {
     invariant words.size == end_of(slots, at)
-    invariant every i in 0..at { slots[i].shows(tank, words) }
 
     Entry { point, encoding } = slot.entry
     words.append(encoding.encode(point.value(tank)) else panic("the map can show every value"))

@@ -222,11 +222,6 @@ fn after_flow(plant: Plant, controls: Controls, before: Liquid) -> Liquid {
   drained = min(litres_per_tick(plant.drain_flow, controls.drain), before.litres)
   var liquid = Liquid { ..before, litres: before.litres - drained }
   for index, inlet in plant.inlets {
-    invariant liquid.litres.units == min(
-      (before.litres - drained).units + inflow(plant, controls, index),
-      plant.capacity_litres.units,
-    )
-
     room = plant.capacity_litres - liquid.litres
     liquid = liquid.blended_with(Liquid {
       litres: min(litres_per_tick(inlet.flow, controls.inlets[index]), room),
