@@ -64,7 +64,8 @@ fn Controls.after(self, command: Command) -> Controls {
 }
 
 pub type Tank {
-  pub readonly plant: Plant,
+  // Each request works on a copy of the tank, which shares this.
+  pub readonly plant: Frozen<Plant>,
   pub readonly liquid: Liquid,
   pub readonly probe: Probe,
   pub readonly controls: Controls,
@@ -92,7 +93,7 @@ pub fn Tank.new(take plant: Plant) -> Tank {
   var controls = Controls { inlets: List.filled(plant.inlets.size, Percent(0)) }
   var trips = Set<Trip>()
   latch_trips(plant, plant.start, edit controls, edit trips)
-  Tank { liquid: plant.start, probe: Probe(plant.start), controls, trips, plant }
+  Tank { liquid: plant.start, probe: Probe(plant.start), controls, trips, plant: Frozen.of(plant) }
 }
 
 // Judges the tank as the whole command would leave it, and only then changes it.
