@@ -76,4 +76,4 @@ A write is judged as a whole, so one write can reset a trip and restart what it 
 - Each tick changes the volume by just what the valves pass, as far as there's liquid and room, and the tank never overflows.
 - When two liquids blend, the temperature and concentration lie between theirs.
 
-The rest is only tested: framing, the checks on the map file, scaling and word order, which reading or trip a register or bit stands for, the sizes of blends, heating and lag, the clock, and that callers who act at once take turns. The tests include a plain model of the tank, and a run of the built server with the largest map and 100 callers.
+The rest is only tested: framing and parsing, the checks on the map file, scaling and word order, which reading or trip a register or bit stands for, the sizes of blends, heating and lag, the clock, and that callers who act at once take turns. The tests include a plain model of the tank, and a run of the built server with the largest map and 100 callers.

@@ -92,7 +92,7 @@ test "the map file decides what the registers hold" with scenarios {
 
 test "a bad map file stops the start, and the log says why" with scenarios {
   (right, wrong, message) = each(
-    (`"scale": 100}`, `"scale": 1000}`, "can't show the point's whole range"),
+    (`"scale": 100}`, `"scale": 1000}`, "input register 0, level: with this scale and offset"),
     (`"scale": 100}`, `"scael": 100}`, "scael"),
     (`"name": "brine"`, `"name": "water"`, "two inlets have the same name"),
     (`"litres": 0`, `"litres": 1001`, "start.litres can't be more"),

@@ -19,7 +19,7 @@ Row is Json { format as "type" }
 
 pub data MapFile is Json { plant: Plant, holding: List<Row> = [], input: List<Row> = [] }
 
-pub table Problem | explanation: Str {
+pub table Problem | explanation: Literal {
   unknown_point   | "there's no such point"
   bits_are_scaled | "it holds bits, so it must be a uint16 with no scale or offset"
   cannot_show     | "with this scale and offset, the type can't show the point's whole range"
@@ -33,7 +33,7 @@ pub data BadRow { area: Area, address: u16, point: Text, problem: Problem }
 
 pub BadRow is Shown {
   fn text(self) -> LogLine {
-    "{@area.name} register {@address}, {@point}: {@problem.explanation}"
+    "{@area} register {@address}, {@point}: {@problem.explanation}"
   }
 }
 
