@@ -90,14 +90,47 @@ pub type Tank {
   claim if @liquid.celsius >= @plant.heater.trip_celsius { @trips.has(:overheat) }
 
 pub fn Tank.new(take plant: Plant) -> Tank {
+  claim identical(result.plant, Frozen.of(plant)), result.liquid == plant.start
+  claim result.probe.celsius == plant.start.celsius
+  claim result.probe.concentration == plant.start.concentration
+
+  // Every control starts at 0, and a trip starts latched only if its mark is already passed.
+  claim every control: Control {
+    if result.controls.has(control) { result.controls.get(control) == 0 }
+  }
+
+  claim result.trips.has(:high_level) == (plant.start.litres >= plant.high_level_litres)
+  claim result.trips.has(:overheat) == (plant.start.celsius >= plant.heater.trip_celsius)
+  claim not result.trips.has(:dry_heater)
+
   var controls = Controls { inlets: List.filled(plant.inlets.size, Percent(0)) }
   var trips = Set<Trip>()
   latch_trips(plant, plant.start, edit controls, edit trips)
   Tank { liquid: plant.start, probe: Probe(plant.start), controls, trips, plant: Frozen.of(plant) }
 }
 
+// The interlocks, as README.md lists them under exception 4.
+pub spec fn Tank.forbids(self, command: Command) -> Bool {
+  wanted = @controls.after(command)
+  is_uncovered = @liquid.litres < @plant.heater.covered_litres
+  will_be_uncovered = expected_volume(@plant, wanted, @liquid) < @plant.heater.covered_litres.units
+  if wanted.heater > @controls.heater and (is_uncovered or will_be_uncovered) { return true }
+
+  // A latched trip either stays, and holds something off, or is reset, and has to be clear.
+  Trip.all.any(
+    trip => @trips.has(trip) and match (trip, command.resets.has(trip)) {
+      (:high_level, false) => wanted.inlets.any(opening => opening > 0)
+      (:dry_heater | :overheat, false) => wanted.heater > 0
+      (:high_level, true) => @liquid.litres >= @plant.high_level_litres
+      (:dry_heater, true) => is_uncovered
+      (:overheat, true) => @liquid.celsius >= @plant.heater.trip_celsius
+    }
+  )
+}
+
 // Judges the tank as the whole command would leave it, and only then changes it.
 pub fn Tank.obey(edit self, command: Command) fails Refusal {
+  claim fails == (old self).forbids(command)
   claim if fails { identical(self, old self) }
   claim identical(@plant, old @plant), @liquid == old @liquid, @probe == old @probe
 
@@ -164,6 +197,20 @@ pub fn Tank.tick(edit self) {
   }
 
   claim @controls.heater == old @controls.heater or @trips.has(:dry_heater) or @trips.has(:overheat)
+
+  // A trip latches when its mark is passed, and at no other time.
+  claim @trips.has(:high_level)
+    == ((old @trips).has(:high_level) or @liquid.litres >= @plant.high_level_litres)
+  claim @trips.has(:dry_heater)
+    == ((old @trips).has(:dry_heater)
+      or (old @controls.heater > 0 and @liquid.litres < @plant.heater.covered_litres))
+  claim @trips.has(:overheat)
+    == ((old @trips).has(:overheat) or @liquid.celsius >= @plant.heater.trip_celsius)
+
+  // Nothing else moves but what a trip shuts off.
+  claim @controls.inlets == old @controls.inlets or @trips.has(:high_level)
+  claim @controls.drain == old @controls.drain, @controls.stirrer == old @controls.stirrer
+  claim identical(@plant, old @plant)
 
   // The level follows the valves, as far as there's liquid to drain and room to fill.
   claim @liquid.litres.units == expected_volume(@plant, old @controls, old @liquid)

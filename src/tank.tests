@@ -156,3 +156,21 @@ test "a dose shows at the probe sooner when it's stirred" {
   tank.run(30 * time_constant)
   expect tank.probe.concentration == 10
 }
+
+test "a trip leaves running whatever it doesn't shut off" {
+  running = Controls { inlets: [30, 20], drain: 40, stirrer: 50, heater: 60 }
+  cases: List<(Trip, Litres, Percent, Controls)> = [
+    (:high_level, 899.9, 40, Controls { ..running, inlets: [0, 0] }),
+    (:dry_heater, 100.1, 100, Controls { ..running, drain: 100, heater: 0 }),
+    (:overheat, 101, 40, Controls { ..running, heater: 0 }),
+  ]
+  for (trip, litres, drain, expected) in cases {
+    var plant = plant_holding(litres)
+    if trip is :overheat { plant.heater.trip_celsius = 20.1 }
+    var tank = Tank(plant)
+    tank.set([(water, 30), (brine, 20), (:stirrer, 50), (:heater, 60)])
+    tank.set([(:drain, drain)])
+    tank.run(1)
+    expect tank.trips.keys() == [trip] and tank.controls == expected
+  }
+}
