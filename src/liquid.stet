@@ -26,11 +26,19 @@ pub spec fn is_between(value: Amount, a: Amount, b: Amount) -> Bool {
   a <= value <= b or b <= value <= a
 }
 
+// Whether `value` is `part / whole` of the way from `from` to `to`, or under a billionth further.
+pub spec fn is_part_way(value: Amount, from: Amount, to: Amount, part: Int, whole: Int) -> Bool {
+  gone = (value.units - from.units).abs()
+  distance = (to.units - from.units).abs()
+  is_between(value, from, to) and 0 <= gone * whole - distance * part < whole
+}
+
 // Goes `part / whole` of the way from one temperature or concentration to another. It rounds toward
 // the target, so that a slow approach gets there and doesn't stall just short.
 pub fn move_toward(from: Percent, to: Percent, part: Int, whole: Int) -> Percent {
   require 0 <= part <= whole, whole >= 1
   claim is_between(result, from, to)
+  claim is_part_way(result, from, to, part, whole)
 
   step = (to - from).abs().units.mul_div(part, whole, :up) else never
   if from <= to { from + Amount.units(step) } else { from - Amount.units(step) }

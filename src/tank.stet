@@ -215,6 +215,9 @@ pub fn Tank.tick(edit self) {
   // The level follows the valves, as far as there's liquid to drain and room to fill.
   claim @liquid.litres.units == expected_volume(@plant, old @controls, old @liquid)
 
+  // The probe follows the new blend, as fast as the stirrer is set.
+  claim @probe.has_followed(old @probe, @liquid, old @controls.stirrer)
+
   var liquid = after_flow(@plant, @controls, @liquid)
   liquid.celsius = move_toward(liquid.celsius, @plant.room_celsius, 1, cooling_ticks)
 

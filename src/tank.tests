@@ -174,3 +174,23 @@ test "a trip leaves running whatever it doesn't shut off" {
     expect tank.trips.keys() == [trip] and tank.controls == expected
   }
 }
+
+test "each speed of the stirrer has its own lag" {
+  // The dose opens a gap of 10%, and this is how much of it the first tick closes.
+  cases: List<(Percent, Percent)> = [
+    (0, 0.016666667),
+    (0.01, 0.016698334),
+    (10, 0.048333334),
+    (50, 0.175),
+    (99, 0.330166667),
+    (100, 0.333333334),
+  ]
+  for (stirrer, shown) in cases {
+    var plant = plant_holding(100)
+    plant.inlets[1].flow = 60_000
+    var tank = Tank(plant)
+    tank.set([(brine, 100), (:stirrer, stirrer)])
+    tank.tick()
+    expect tank.probe.concentration == shown
+  }
+}
