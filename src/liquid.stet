@@ -5,11 +5,27 @@ import ./units { Amount, Celsius, Litres, Percent }
 // The concentration is of one solute, by volume.
 pub data Liquid is Json { litres: Litres, celsius: Celsius, concentration: Percent }
 
+// The two things about a liquid that blend.
+pub type Quality = celsius | concentration
+
+pub spec fn Liquid.get(self, quality: Quality) -> Amount {
+  if quality is :celsius { @celsius } else { @concentration }
+}
+
+// How much heat or solute it holds, as billionths of a litre times billionths of the quality.
+pub spec fn Liquid.content(self, quality: Quality) -> Int { @litres.units * @get(quality).units }
+
 pub fn Liquid.blended_with(self, added: Liquid) -> Liquid {
   require @litres + added.litres <= 1_000_000
   claim result.litres == @litres + added.litres
   claim is_between(result.celsius, @celsius, added.celsius)
   claim is_between(result.concentration, @concentration, added.concentration)
+
+  // Each liquid counts by its volume, to within a billionth of a degree or of a percent.
+  claim every quality: Quality {
+    (result.content(quality) - @content(quality) - added.content(quality)).abs()
+      <= max(result.litres.units - 1, 0)
+  }
 
   if added.litres == 0 { return self }
   litres = @litres + added.litres

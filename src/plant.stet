@@ -1,6 +1,6 @@
 // The equipment, as the map file describes it. None of this changes while the server runs.
 import json { Json }
-import ./liquid { Liquid }
+import ./liquid { Liquid, Quality }
 import ./units {
   Amount, Celsius, Kilowatts, Litres, LitresPerMinute, Percent, tick, ticks_per_minute,
 }
@@ -10,6 +10,10 @@ const max_inlets = 1000
 
 // A flow is what a valve passes when it's fully open.
 pub data Inlet { name: Text, flow: LitresPerMinute, celsius: Celsius, concentration: Percent }
+
+pub spec fn Inlet.get(self, quality: Quality) -> Amount {
+  if quality is :celsius { @celsius } else { @concentration }
+}
 
 pub data Heater {
   kilowatts: Kilowatts,

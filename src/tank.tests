@@ -1,4 +1,4 @@
-import ./plant { Heater }
+import ./plant { Heater, Inlet }
 import ./samples { plant_holding }
 import ./units { Litres, float }
 
@@ -48,6 +48,39 @@ test "flushing follows the textbook curve for a stirred tank" {
   tank.run(50)  // That's one tankful.
   expect tank.liquid.litres == 500
   expect float(tank.liquid.concentration).is_near(20 * (1 - (-1.0).exp()), 0.01)
+}
+
+test "every inlet brings its own liquid, at its own flow" {
+  var plant = plant_holding(0)
+  plant.inlets = List.filled_by(9, i => Inlet {
+    name: "inlet {i}",
+    flow: Amount(60) * (i + 1),
+    celsius: Amount(7) * (i + 1),
+    concentration: Amount(11) * (9 - i),
+  })
+
+  index = each(0..9)
+  inlet = plant.inlets[index]
+  plant.room_celsius = inlet.celsius
+  var tank = Tank(plant)
+  tank.set([(:inlet(index), 100)])
+  tank.run(60)
+  expect tank.liquid
+    == Liquid { litres: inlet.flow, celsius: inlet.celsius, concentration: inlet.concentration }
+}
+
+test "the inlets that are listed first get the last of the room" {
+  var plant = Plant { ..plant_holding(0), capacity_litres: 200, high_level_litres: 200 }
+  plant.room_celsius = 30
+  plant.inlets = [
+    Inlet { name: "first", flow: 90_000, celsius: 20, concentration: 0 },
+    Inlet { name: "second", flow: 90_000, celsius: 60, concentration: 20 },
+    Inlet { name: "third", flow: 90_000, celsius: 100, concentration: 100 },
+  ]
+  var tank = Tank(plant)
+  tank.set([(:inlet(2), 100), (:inlet(1), 100), (:inlet(0), 100)])
+  tank.tick()
+  expect tank.liquid == Liquid { litres: 200, celsius: 30, concentration: 5 }
 }
 
 test "a full tank takes no more" {
