@@ -1,6 +1,6 @@
 import ./plant { Heater, Inlet }
 import ./samples { plant_holding }
-import ./units { Litres, float }
+import ./units { Amount, Litres, float }
 
 const water = Control.inlet(0)
 const brine = Control.inlet(1)
