@@ -49,15 +49,23 @@ pub fn litres_per_tick(flow: LitresPerMinute, opening: Percent) -> Litres {
 }
 
 // Every liquid is taken to hold heat as water does.
-const kilojoules_per_litre_degree = 4.186
+const joules_per_litre_degree = 4186
 
 // The temperature after one tick of heating. It stops at boiling, and nothing boils away.
 pub fn Heater.warm(self, liquid: Liquid, power: Percent) -> Celsius {
   require liquid.litres >= @covered_litres
+  claim result >= liquid.celsius
+  claim if power == 0 { result == liquid.celsius }
 
-  kilojoules = units.float(@kilowatts) * units.float(power) / 100 * tick.float_seconds()
-  degrees = kilojoules / (kilojoules_per_litre_degree * units.float(liquid.litres))
-  rise =
-    Amount.from_float(degrees, :half_even) else panic("a millilitre rises by under 3e6 degrees")
-  min(liquid.celsius + rise, 100)
+  // A kilowatt at 1% gives a joule a tick. The liquid gains that, to the nearest billionth of a
+  // degree, unless it reaches 100 degrees first.
+  spec given = @kilowatts.units * power.units
+  spec per_step = 4186 * liquid.litres.units
+  claim 2 * ((result.units - liquid.celsius.units) * per_step - given) <= per_step
+  claim 2 * (given - (result.units - liquid.celsius.units) * per_step) <= per_step or result == 100
+
+  joules_per_percent = @kilowatts.units * tick.ms() / 100
+  joules_per_degree = joules_per_litre_degree * liquid.litres.units
+  rise = joules_per_percent.mul_div(power.units, joules_per_degree, :half_even) else never
+  min(liquid.celsius + Amount.units(rise), 100)
 }

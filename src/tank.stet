@@ -1,9 +1,9 @@
 // The tank: what's in it, how its controls are set, and what a tick of time does.
 import ./flow { after_flow, expected_volume }
-import ./liquid { Liquid, move_toward }
+import ./liquid { Liquid, is_part_way, move_toward }
 import ./plant { Plant }
 import ./probe { Probe }
-import ./units { Percent, ticks_per_minute }
+import ./units { Celsius, Percent, ticks_per_minute }
 
 // The time constant of the heat that the tank exchanges with the room.
 const cooling_ticks = 60 * ticks_per_minute
@@ -192,6 +192,8 @@ fn Tank.would_uncover_heater(self, controls: Controls) -> Bool {
 }
 
 pub fn Tank.tick(edit self) {
+  claim never panics
+
   // Time never resets a trip, and the heater never goes off without one.
   claim every trip: Trip {
     if (old @trips).has(trip) { @trips.has(trip) }
@@ -218,6 +220,18 @@ pub fn Tank.tick(edit self) {
 
   // Only the valves change the concentration.
   claim @liquid.concentration == after_flow(@plant, old @controls, old @liquid).concentration
+
+  // The room draws heat off the blend, and then the heater warms it if it's covered.
+  spec blend = after_flow(old @plant, old @controls, old @liquid)
+  claim any cooled: Celsius {
+    is_part_way(cooled, blend.celsius, @plant.room_celsius, 1, 36_000)
+      and @liquid.celsius
+        == if @liquid.litres >= @plant.heater.covered_litres {
+          @plant.heater.warm(Liquid { ..blend, celsius: cooled }, old @controls.heater)
+        } else {
+          cooled
+        }
+  }
 
   // The probe follows the new blend, as fast as the stirrer is set.
   claim @probe.has_followed(old @probe, @liquid, old @controls.stirrer)
