@@ -20,11 +20,40 @@ pub data Encoding {
   word_order: WordOrder = :high_first,
 }
 
+fn Encoding.scaled(self, value: Amount) -> F64 { units.float(value) * @scale + @offset }
+
+// Whether the words hold the value, as README.md's table of an entry's fields describes it.
+pub spec fn Encoding.shows(self, value: Amount, words: [u16]) -> Bool {
+  wanted = F64(value.units) / 1e9 * @scale + @offset
+  words.size == @format.word_count and match (words, @word_order) {
+    ([high, low], :high_first) | ([low, high], :low_first) =>
+      @format.stands_for(65_536 * high + low, wanted)
+    else => @format.stands_for(words[0], wanted)
+  }
+}
+
+// Whether the bits are the nearest that the format has to the number.
+spec fn Format.stands_for(self, bits: Int, number: F64) -> Bool {
+  opaque
+  count = match self {
+    :uint16 | :uint32 => bits
+    :int16 => if bits < 0x8000 { bits } else { bits - 0x1_0000 }
+    :int32 => if bits < 0x8000_0000 { bits } else { bits - 0x1_0000_0000 }
+    :float32 => return F32(number).is_finite() and bits == F32(number).bits()
+  }
+
+  number.round().to_int() is some(nearest) and nearest == count
+}
+
 // Returns none if the scaled value doesn't fit the format.
 pub fn Encoding.encode(self, value: Amount) -> List<u16>? {
   claim if result is some(words) { words.size == @format.word_count }
+  claim if result is some(words) { @shows(value, words) }
+  claim (result is not none) == @can_hold(value)
+  claim never panics
 
-  bits = try @format.to_bits(units.float(value) * @scale + @offset)
+  if not @can_hold(value) { return none }
+  bits = @format.to_bits(@scaled(value))
   high = u16(bits >> 16)
   low = u16.wrap(bits)
   if @format.word_count == 1 { return [low] }
@@ -34,10 +63,44 @@ pub fn Encoding.encode(self, value: Amount) -> List<u16>? {
   }
 }
 
+pub fn Encoding.can_hold(self, value: Amount) -> Bool { @format.can_hold(@scaled(value)) }
+
 // Whether every value from 0 to `top` fits, and the two ends can be told apart. Scaling keeps
 // numbers in order, so only the ends need trying.
 pub fn Encoding.can_show(self, top: Amount) -> Bool {
-  @encode(0) is some(low) and @encode(top) is some(high) and low != high
+  require 0 <= top <= 1_000_000
+  claim if result {
+    every value: Amount {
+      if 0 <= value <= top { @can_hold(value) }
+    }
+  }
+
+  prove every value: Amount {
+    if 0 <= value <= top and @can_hold(0) and @can_hold(top) { @can_hold(value) }
+  } by {
+    holds_all_between(self, top, value)
+  }
+
+  @can_hold(0) and @can_hold(top) and @encode(0) != @encode(top)
+}
+
+proof fn holds_all_between(encoding: Encoding, top: Amount, value: Amount) {
+  require 0 <= value <= top <= 1_000_000, encoding.can_hold(0), encoding.can_hold(top)
+  claim encoding.can_hold(value)
+
+  prove 0.0 <= units.float(value) <= units.float(top) <= 2e6
+  prove encoding.scaled(0).is_finite() and encoding.scaled(top).is_finite()
+
+  scaling_keeps_order(units.float(value), units.float(top), encoding.scale, encoding.offset)
+  prove encoding.scaled(0) <= encoding.scaled(value) <= encoding.scaled(top)
+    or encoding.scaled(top) <= encoding.scaled(value) <= encoding.scaled(0)
+}
+
+proof fn scaling_keeps_order(value: F64, top: F64, scale: F64, offset: F64) {
+  require 0.0 <= value <= top <= 2e6
+  require (0.0 * scale + offset).is_finite(), (top * scale + offset).is_finite()
+  claim 0.0 * scale + offset <= value * scale + offset <= top * scale + offset
+    or top * scale + offset <= value * scale + offset <= 0.0 * scale + offset
 }
 
 // Returns none unless the words stand for a value from 0 to `top`.
@@ -60,14 +123,28 @@ pub fn Encoding.decode(self, words: [u16], top: Amount) -> Amount? {
   if 0 <= value <= top { value } else { none }
 }
 
-fn Format.to_bits(self, number: F64) -> u32? {
+// Whether the number is in the format's range once it's rounded. Halves round away from 0.
+fn Format.can_hold(self, number: F64) -> Bool {
   match self {
-    :uint16 => u32(try number.round().to_int(0, 0xFFFF))
-    :int16 => u32(u16.wrap(try number.round().to_int(-0x8000, 0x7FFF)))
-    :uint32 => u32(try number.round().to_int(0, 0xFFFF_FFFF))
-    :int32 => u32.wrap(try number.round().to_int(-0x8000_0000, 0x7FFF_FFFF))
-    :float32 => if F32(number).is_finite() { F32(number).bits() } else { none }
+    :uint16 => -0.5 < number < 65_535.5
+    :int16 => -32_768.5 < number < 32_767.5
+    :uint32 => -0.5 < number < 4_294_967_295.5
+    :int32 => -2_147_483_648.5 < number < 2_147_483_647.5
+    :float32 => F32(number).is_finite()
   }
+}
+
+fn Format.to_bits(self, number: F64) -> u32 {
+  require @can_hold(number)
+  claim @stands_for(result, number), @word_count == 2 or result <= 0xFFFF
+
+  if self is :float32 { return F32(number).bits() }
+  count = number.round().to_int() else never
+  prove if self is :uint16 { 0 <= count <= 0xFFFF }
+  prove if self is :int16 { -0x8000 <= count <= 0x7FFF }
+  prove if self is :uint32 { 0 <= count <= 0xFFFF_FFFF }
+  prove if self is :int32 { -0x8000_0000 <= count <= 0x7FFF_FFFF }
+  if @word_count == 1 { u32(u16.wrap(count)) } else { u32.wrap(count) }
 }
 
 fn Format.from_bits(self, bits: u32) -> F64 {

@@ -25,6 +25,21 @@ test "a reading is rounded to the nearest count" {
   expect Encoding { format: :uint16 }.encode(2.5) == words([3])
 }
 
+test "each integer type holds its lowest and highest count, and nothing past them" {
+  cases: List<(Format, F64, F64, List<u16>, List<u16>)> = [
+    (:uint16, 0, 65_535, [0], [0xFFFF]),
+    (:int16, -32_768, 32_767, [0x8000], [0x7FFF]),
+    (:uint32, 0, 4_294_967_295, [0, 0], [0xFFFF, 0xFFFF]),
+    (:int32, -2_147_483_648, 2_147_483_647, [0x8000, 0], [0x7FFF, 0xFFFF]),
+  ]
+  for (format, lowest, highest, low_words, high_words) in cases {
+    expect Encoding { format, offset: lowest - 0.49 }.encode(0) == low_words
+    expect Encoding { format, offset: lowest - 0.5 }.encode(0) is none
+    expect Encoding { format, offset: highest + 0.49 }.encode(0) == high_words
+    expect Encoding { format, offset: highest + 0.5 }.encode(0) is none
+  }
+}
+
 test "what's out of range or not a number doesn't decode" {
   expect Encoding { format: :uint16, scale: 10 }.decode([1001], 100) is none
   expect Encoding { format: :int16 }.decode([0xFFFF], 100) is none
