@@ -69,6 +69,7 @@ pub fn Encoding.can_hold(self, value: Amount) -> Bool { @format.can_hold(@scaled
 // numbers in order, so only the ends need trying.
 pub fn Encoding.can_show(self, top: Amount) -> Bool {
   require 0 <= top <= 1_000_000
+  claim if result { @encode(0) != @encode(top) }
   claim if result {
     every value: Amount {
       if 0 <= value <= top { @can_hold(value) }
@@ -81,7 +82,12 @@ pub fn Encoding.can_show(self, top: Amount) -> Bool {
     holds_all_between(self, top, value)
   }
 
-  @can_hold(0) and @can_hold(top) and @encode(0) != @encode(top)
+  @can_hold(0) and @can_hold(top) and @shown_number(0) != @shown_number(top)
+}
+
+// What a caller makes of the registers. A float's 0 and -0 are different words, but one number.
+fn Encoding.shown_number(self, value: Amount) -> F64 {
+  @format.from_bits(@format.to_bits(@scaled(value)))
 }
 
 proof fn holds_all_between(encoding: Encoding, top: Amount, value: Amount) {
@@ -107,6 +113,8 @@ proof fn scaling_keeps_order(value: F64, top: F64, scale: F64, offset: F64) {
 pub fn Encoding.decode(self, words: [u16], top: Amount) -> Amount? {
   require words.size == @format.word_count, top >= 0
   claim if result is some(value) { 0 <= value <= top }
+  claim if @encode(0) is some(shown) and shown == words { result == 0 }
+  claim if @encode(top) is some(shown) and shown == words and @encode(0) != shown { result == top }
 
   // An end of the range may be rounded in its registers. Writing back what "off" reads as still has
   // to mean off, and not slightly on or out of range.

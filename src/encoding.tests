@@ -66,6 +66,11 @@ test "an encoding can show a range only if both ends fit and differ" {
   )
 }
 
+test "a float that only runs from 0 to -0 can't show a range" {
+  expect not Encoding { format: :float32, scale: -1e-60 }.can_show(100)
+  expect not Encoding { format: :float32, scale: 1e-60, offset: -1e-59 }.can_show(100)
+}
+
 test "what fits at its ends fits between them" (encoding: Encoding, value: Percent) {
   if encoding.can_show(100) { expect encoding.encode(value) is not none }
 }
