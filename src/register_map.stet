@@ -122,7 +122,7 @@ pub fn RegisterMap.write(self, edit tank: Tank, start: u16, words: [u16]) fails 
         if command.settings.has(control) { panic("a map writes each control in one place") }
         command.settings[control] = value
       }
-      :reset => command.resets = points.trips_in(value)
+      :reset => command.resets = points.trips_in(words[slot.offset])
       :reading(_) | :trips => never
     }
   }
