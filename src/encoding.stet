@@ -25,24 +25,31 @@ fn Encoding.scaled(self, value: Amount) -> F64 { units.float(value) * @scale + @
 // Whether the words hold the value, as README.md's table of an entry's fields describes it.
 pub spec fn Encoding.shows(self, value: Amount, words: [u16]) -> Bool {
   wanted = F64(value.units) / 1e9 * @scale + @offset
-  words.size == @format.word_count and match (words, @word_order) {
-    ([high, low], :high_first) | ([low, high], :low_first) =>
-      @format.stands_for(65_536 * high + low, wanted)
-    else => @format.stands_for(words[0], wanted)
+  words.size == @format.word_count and @format.stands_for(@bits_in(words), wanted)
+}
+
+spec fn Encoding.bits_in(self, words: [u16]) -> Int {
+  match (words, @word_order) {
+    ([high, low], :high_first) | ([low, high], :low_first) => 65_536 * high + low
+    else => words.first() else 0
   }
+}
+
+// The whole number that an integer format's bits hold. The signed ones are in two's complement.
+spec fn Format.count_in(self, bits: Int) -> Int {
+  if self is :int16 and bits >= 0x8000 { return bits - 0x1_0000 }
+  if self is :int32 and bits >= 0x8000_0000 { return bits - 0x1_0000_0000 }
+  bits
 }
 
 // Whether the bits are the nearest that the format has to the number.
 spec fn Format.stands_for(self, bits: Int, number: F64) -> Bool {
   opaque
-  count = match self {
-    :uint16 | :uint32 => bits
-    :int16 => if bits < 0x8000 { bits } else { bits - 0x1_0000 }
-    :int32 => if bits < 0x8000_0000 { bits } else { bits - 0x1_0000_0000 }
-    :float32 => return F32(number).is_finite() and bits == F32(number).bits()
+  if self is :float32 {
+    return F32(number).is_finite() and bits == F32(number).bits()
   }
 
-  number.round().to_int() is some(nearest) and nearest == count
+  number.round().to_int() is some(nearest) and nearest == @count_in(bits)
 }
 
 // Returns none if the scaled value doesn't fit the format.
@@ -115,6 +122,16 @@ pub fn Encoding.decode(self, words: [u16], top: Amount) -> Amount? {
   claim if result is some(value) { 0 <= value <= top }
   claim if @encode(0) is some(shown) and shown == words { result == 0 }
   claim if @encode(top) is some(shown) and shown == words and @encode(0) != shown { result == top }
+  claim never panics
+
+  // Any other words are scaled back to the nearest billionth, and accepted if that's in range.
+  claim if not [0, top].any(end => @encode(end) is some(shown) and shown == words) {
+    number = @format.from_bits(u32(@bits_in(words)))
+    match ((number - @offset) / @scale * 1e9).round_half_even().to_int() {
+      some(billionths) if 0 <= billionths <= top.units => result == Amount.units(billionths)
+      else => result is none
+    }
+  }
 
   // An end of the range may be rounded in its registers. Writing back what "off" reads as still has
   // to mean off, and not slightly on or out of range.
@@ -127,7 +144,8 @@ pub fn Encoding.decode(self, words: [u16], top: Amount) -> Amount? {
     else => u32(words[0])
   }
 
-  value = try Amount.from_float((@format.from_bits(bits) - @offset) / @scale, :half_even)
+  billionths = (@format.from_bits(bits) - @offset) / @scale * 1e9
+  value = Amount.units(try billionths.round_half_even().to_int())
   if 0 <= value <= top { value } else { none }
 }
 
@@ -156,6 +174,12 @@ fn Format.to_bits(self, number: F64) -> u32 {
 }
 
 fn Format.from_bits(self, bits: u32) -> F64 {
+  require @word_count == 2 or bits <= 0xFFFF
+  claim identical(
+    result,
+    if self is :float32 { F64(F32.from_bits(bits)) } else { F64(@count_in(bits)) },
+  )
+
   match self {
     :uint16 | :uint32 => F64(bits)
     :int16 => F64(i16.wrap(bits))
