@@ -20,6 +20,8 @@ pub data Encoding {
   word_order: WordOrder = :high_first,
 }
 
+pub fn Encoding.is_plain_word(self) -> Bool { @format is :uint16 and @scale == 1 and @offset == 0 }
+
 fn Encoding.scaled(self, value: Amount) -> F64 { units.float(value) * @scale + @offset }
 
 // Whether the words hold the value, as README.md's table of an entry's fields describes it.

@@ -39,6 +39,7 @@ test "a register has to show its point's whole range" {
 
 test "a control is written in one place, and may be shown in others" {
   expect problem_with([row(0, "drain"), row(9, "drain", :float32)]) == :written_twice
+  expect problem_with([row(0, "reset"), row(1, "reset")]) == :written_twice
   expect problem_with([row(0, "drain")], input: [row(0, "drain"), row(1, "drain")]) is none
   expect problem_with(input: [row(0, "reset")]) == :reset_is_input
 }

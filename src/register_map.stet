@@ -1,6 +1,7 @@
 // Ties register addresses to points, and reads and writes runs of them.
 import ./encoding { Encoding }
 import ./modbus { Area, Exception }
+import ./plant { Plant }
 import ./points { Point }
 import ./tank { Command, Control, Tank }
 import ./units { Amount }
@@ -10,9 +11,105 @@ pub data Entry { point: Point, encoding: Encoding }
 
 pub fn Entry.size(self) -> Int { @encoding.format.word_count }
 
-// An entry is listed under its first address only. map_file.stet checks that entries don't overlap,
-// that each can show its point's whole range, and that no point is written in two places.
-pub data RegisterMap { entries: Map<(Area, Int), Entry> }
+pub table Problem | explanation: Literal {
+  unknown_point   | "there's no such point"
+  bits_are_scaled | "it holds bits, so it must be a uint16 with no scale or offset"
+  cannot_show     | "with this scale and offset, the type can't show the point's whole range"
+  past_the_end    | "its second register would be past 65535"
+  overlap         | "it shares a register with an earlier entry"
+  reset_is_input  | "it has to be a holding register, since it's only for writing"
+  written_twice   | "an earlier holding register already writes this point"
+}
+
+// Whether the plant has the entry's point, and the encoding can show all of that point's values.
+pub spec fn Entry.suits(self, plant: Plant) -> Bool {
+  @point.is_in(plant)
+    and @encoding.can_show(@point.top(plant))
+    and if @point is :trips | :reset { @encoding.is_plain_word() }
+}
+
+pub type RegisterMap {
+  // The plant that the entries were checked against.
+  pub readonly plant: Frozen<Plant>,
+
+  // An entry is listed under its first address only.
+  pub readonly entries: Map<(Area, Int), Entry>,
+
+  // The holding address of each point that can be written.
+  written_at: Map<Point, Int>,
+}
+  claim every _, entry in @entries { entry.suits(@plant) }
+
+  // No entry runs past the last register, or into the next entry.
+  claim every (area, address), entry in @entries {
+    0 <= address <= 0x1_0000 - entry.size()
+      and (entry.size() == 1 or not @entries.has((area, address + 1)))
+  }
+
+  claim every (area, _), entry in @entries { area is :holding or entry.point is not :reset }
+
+  // A point is written in one place. One write could otherwise give it two values, and then
+  // couldn't take effect completely.
+  claim every (area, address), entry in @entries {
+    if area is :holding and entry.point.is_writable() { @written_at.get(entry.point) == address }
+  }
+
+  claim every point, address in @written_at {
+    @entries.get((:holding, address)) is some(entry) and entry.point == point
+  }
+
+pub fn RegisterMap.new(take plant: Plant) -> RegisterMap {
+  claim result.entries.is_empty(), identical(result.plant, Frozen.of(plant))
+
+  RegisterMap { plant: Frozen.of(plant), entries: Map(), written_at: Map() }
+}
+
+// Whether the entry can't go at this address, by itself or because of one that's there already.
+pub spec fn RegisterMap.refuses(self, area: Area, address: Int, entry: Entry) -> Bool {
+  not entry.suits(@plant)
+    or address + entry.size() > 0x1_0000
+    or (area is :input and entry.point is :reset)
+    or any (other_area, other_address), other in @entries {
+      other_area == area
+        and ((other_address < address + entry.size() and address < other_address + other.size())
+          or (area is :holding and entry.point.is_writable() and other.point == entry.point))
+    }
+}
+
+pub fn RegisterMap.add(edit self, area: Area, address: u16, entry: Entry) fails Problem {
+  claim fails == (old self).refuses(area, address, entry)
+  claim identical(@plant, old @plant)
+  claim if succeeds {
+    not (old @entries).has((area, Int(address)))
+      and identical(@entries.get((area, Int(address))), some(entry))
+  }
+
+  claim every key: (Area, Int) {
+    key == (area, Int(address)) or identical(@entries.get(key), (old @entries).get(key))
+  }
+
+  Entry { point, encoding } = entry
+  if not point.is_in(@plant) { fail Problem.unknown_point }
+  if point is :trips | :reset and not encoding.is_plain_word() { fail Problem.bits_are_scaled }
+  if not encoding.can_show(point.top(@plant)) { fail Problem.cannot_show }
+
+  first = Int(address)
+  last = first + entry.size() - 1
+  if @is_used(area, first) or @is_used(area, last) { fail Problem.overlap }
+  if last > 0xFFFF { fail Problem.past_the_end }
+  if area is :input and point is :reset { fail Problem.reset_is_input }
+  if area is :holding and point.is_writable() {
+    if @written_at.has(point) { fail Problem.written_twice }
+    @written_at[point] = first
+  }
+
+  @entries[(area, first)] = entry
+}
+
+fn RegisterMap.is_used(self, area: Area, address: Int) -> Bool {
+  @entries.has((area, address))
+    or (@entries.get((area, address - 1)) is some(before) and before.size() == 2)
+}
 
 // An entry, and where its words start in a run of registers.
 data Slot { offset: Size, entry: Entry }

@@ -60,3 +60,9 @@ test "one write can reset a trip and open what it shut, though the reset comes l
   sample_map().write(edit tank, 0, [10, 0, 0, 0, 0, each(1, 7)])
   expect tank.trips.is_empty() and tank.controls == Controls { inlets: [10, 0] }
 }
+
+test "an entry can't name an inlet that the plant doesn't have" {
+  var map = sample_map()
+  entry = Entry { point: :control(:inlet(2)), encoding: Encoding { format: :uint16 } }
+  expect map.add(:holding, 100, entry) fails :unknown_point
+}

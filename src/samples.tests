@@ -27,7 +27,7 @@ pub fn plant_holding(litres: Litres) -> Plant {
 pub fn sample_map() -> RegisterMap {
   whole = Encoding { format: :uint16 }
   float = Encoding { format: :float32 }
-  rows: List<(Area, Int, Point, Encoding)> = [
+  rows: List<(Area, u16, Point, Encoding)> = [
     (:holding, 0, :control(:inlet(0)), whole),
     (:holding, 1, :control(:inlet(1)), Encoding { format: :uint16, scale: 10 }),
     (
@@ -46,10 +46,10 @@ pub fn sample_map() -> RegisterMap {
     (:input, 5, :reading(:concentration), whole),
     (:input, 6, :control(:heater), whole),
   ]
-  RegisterMap {
-    entries: Map.of(
-      rows,
-      ((area, address, point, encoding)) => ((area, address), Entry { point, encoding }),
-    ),
+  var map = RegisterMap(plant_holding(0))
+  for (area, address, point, encoding) in rows {
+    map.add(area, address, Entry { point, encoding }) catch problem { panic("{problem}") }
   }
+
+  map
 }
