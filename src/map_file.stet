@@ -27,17 +27,65 @@ pub BadRow is Shown {
   }
 }
 
+// Whether the map has an entry at the row's address that's just what the row says.
+spec fn Row.is_in(self, map: RegisterMap, area: Area) -> Bool {
+  map.entries.get((area, Int(@address))) is some(entry)
+    and entry.point.is_called(@point, map.plant)
+    and entry.encoding.format == @format
+    and entry.encoding.word_order == @word_order
+    and identical(entry.encoding.scale, @scale)
+    and identical(entry.encoding.offset, @offset)
+}
+
 pub fn MapFile.register_map(self) -> RegisterMap fails BadRow {
-  var map = RegisterMap(@plant)
-  for (area, rows) in [(Area.holding, @holding[..]), (Area.input, @input[..])] {
-    for row in rows {
-      map.add(area, row.address, row.entry(@plant)) catch problem {
-        fail BadRow { area, address: row.address, point: row.point, problem }
+  claim never panics
+  claim if succeeds { identical(result.plant, Frozen.of(@plant)) }
+
+  // Every row is in the map, and nothing else is.
+  claim if succeeds {
+    (every row in @holding { row.is_in(result, :holding) })
+      and (every row in @input { row.is_in(result, :input) })
+  }
+
+  claim if succeeds {
+    every (area, address), _ in result.entries {
+      if area is :holding {
+        any row in @holding { row.address == address }
+      } else {
+        any row in @input { row.address == address }
       }
     }
   }
 
+  var map = RegisterMap(@plant)
+  add_rows(edit map, :holding, @holding)
+  add_rows(edit map, :input, @input)
   map
+}
+
+fn add_rows(edit map: RegisterMap, area: Area, rows: [Row]) fails BadRow {
+  claim identical(map.plant, old map.plant)
+  claim if succeeds {
+    every row in rows { row.is_in(map, area) }
+  }
+
+  claim every key, entry in old map.entries { identical(map.entries.get(key), some(entry)) }
+  claim every key, _ in map.entries {
+    (old map.entries).has(key) or any row in rows { key == (area, Int(row.address)) }
+  }
+
+  for at, row in rows {
+    invariant identical(map.plant, old map.plant)
+    invariant every i in 0..at { rows[i].is_in(map, area) }
+    invariant every key, entry in old map.entries { identical(map.entries.get(key), some(entry)) }
+    invariant every key, _ in map.entries {
+      (old map.entries).has(key) or any i in 0..at { key == (area, Int(rows[i].address)) }
+    }
+
+    map.add(area, row.address, row.entry(map.plant)) catch problem {
+      fail BadRow { area, address: row.address, point: row.point, problem }
+    }
+  }
 }
 
 fn Row.entry(self, plant: Plant) -> Entry fails Problem {
