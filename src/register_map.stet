@@ -1,6 +1,6 @@
 // Ties register addresses to points, and reads and writes runs of them.
 import ./encoding { Encoding }
-import ./modbus { Area, Exception }
+import ./modbus { Area, Exception, ReadCount }
 import ./plant { Plant }
 import ./points { Point }
 import ./tank { Command, Control, Tank }
@@ -111,6 +111,21 @@ fn RegisterMap.is_used(self, area: Area, address: Int) -> Bool {
     or (@entries.get((area, address - 1)) is some(before) and before.size() == 2)
 }
 
+// Whether the plant has the points and ranges that the entries were checked against.
+pub fn RegisterMap.is_for(self, plant: Plant) -> Bool {
+  @plant.capacity_litres == plant.capacity_litres and @plant.inlets.size == plant.inlets.size
+}
+
+// Whether each register of the run belongs to a value that lies wholly inside the run.
+pub spec fn RegisterMap.has_whole_values(self, area: Area, start: Int, count: Int) -> Bool {
+  every address in start..start + count {
+    (@entries.get((area, address)) is some(entry) and address + entry.size() <= start + count)
+      or (address > start
+        and @entries.get((area, address - 1)) is some(before)
+        and before.size() == 2)
+  }
+}
+
 // An entry, and where its words start in a run of registers.
 data Slot { offset: Size, entry: Entry }
 
@@ -130,10 +145,29 @@ spec fn end_of(slots: [Slot], count: Int) -> Int {
 // Splits a run of registers into entries. It fails if the run has a gap, or has just half of a
 // value: a caller who could fetch the halves separately would get them from two instants.
 fn RegisterMap.slots(self, area: Area, start: u16, count: Size) -> List<Slot> fails Exception {
+  claim if @has_whole_values(area, start, count) { succeeds } else { fails :illegal_address }
   claim if succeeds { @tiles(area, start, result, count) }
+  claim if succeeds {
+    every offset in 0..count {
+      if @entries.has((area, start + offset)) {
+        any slot in result { slot.offset == offset }
+      }
+    }
+  }
 
   var slots = List<Slot>(), offset = 0
   while offset < count {
+    invariant 0 <= offset <= count and @tiles(area, start, slots, offset)
+    invariant @has_whole_values(area, start, offset)
+    invariant every earlier in 0..offset {
+      if @entries.has((area, start + earlier)) {
+        any slot in slots { slot.offset == earlier }
+      }
+    }
+
+    invariant offset == 0
+      or not (@entries.get((area, start + offset - 1)) is some(before) and before.size() == 2)
+
     entry = @entries.get((area, start + offset)) else fail Exception.illegal_address
     if entry.size() > count - offset { fail Exception.illegal_address }
     slots.push(Slot { offset, entry })
@@ -143,28 +177,37 @@ fn RegisterMap.slots(self, area: Area, start: u16, count: Size) -> List<Slot> fa
   slots
 }
 
-// The slot's words are all there, and encode its point's value in this tank.
-spec fn Slot.shows(self, tank: Tank, words: [u16]) -> Bool {
-  @offset + @entry.size() <= words.size
-    and @entry.encoding.encode(@entry.point.value(tank)) is some(encoded)
-    and every i, word in encoded { words[@offset + i] == word }
+// Whether the entry's words are all there from `offset` on, and hold its point's value in this
+// tank.
+spec fn Entry.shows(self, tank: Tank, words: [u16], offset: Int) -> Bool {
+  0 <= offset <= words.size - @size()
+    and @point.is_in(tank.plant)
+    and @encoding.shows(@point.value(tank), words[offset..offset + @size()])
+}
+
+// Whether every value that starts in this run of words is shown as it is in this one tank.
+pub spec fn RegisterMap.shows(self, tank: Tank, area: Area, start: Int, words: [u16]) -> Bool {
+  every offset in 0..words.size {
+    if @entries.get((area, start + offset)) is some(entry) { entry.shows(tank, words, offset) }
+  }
 }
 
 // Every word comes from the one tank that's passed in, which can't change during the call.
-pub fn RegisterMap.read(self, tank: Tank, area: Area, start: u16, count: Size) -> List<u16>
+pub fn RegisterMap.read(self, tank: Tank, area: Area, start: u16, count: ReadCount) -> List<u16>
     fails Exception {
-  claim if succeeds { result.size == count }
-  claim if succeeds {
-    every slot in @slots(area, start, count) { slot.shows(tank, result) }
-  }
+  require @is_for(tank.plant)
+  claim never panics
+  claim if @has_whole_values(area, start, count) { succeeds } else { fails :illegal_address }
+  claim if succeeds { result.size == count and @shows(tank, area, start, result) }
 
   slots = @slots(area, start, count)
   var words = List<u16>()
   for at, slot in slots {
     invariant words.size == end_of(slots, at)
+    invariant every i in 0..at { slots[i].entry.shows(tank, words, slots[i].offset) }
 
     Entry { point, encoding } = slot.entry
-    words.append(encoding.encode(point.value(tank)) else panic("the map can show every value"))
+    words.append(encoding.encode(point.value(tank)) else never)
   }
 
   words
