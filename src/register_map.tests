@@ -1,3 +1,4 @@
+import ./plant { Inlet }
 import ./samples { plant_holding, sample_map }
 import ./tank { Controls }
 
@@ -65,4 +66,32 @@ test "an entry can't name an inlet that the plant doesn't have" {
   var map = sample_map()
   entry = Entry { point: :control(:inlet(2)), encoding: Encoding { format: :uint16 } }
   expect map.add(:holding, 100, entry) fails :unknown_point
+}
+
+// The drain, `reset` and 121 inlets fill the longest write that Modbus allows.
+test "a long write resets just the trips that it names, wherever its reset comes" {
+  reset_at = each(0, 1, 7, 8, 61, 122)
+  bits = u16(each(0..8))
+  var plant = plant_holding(900)
+  plant.inlets =
+    List.filled_by(121, i => Inlet { name: "{i}", flow: 1, celsius: 20, concentration: 0 })
+  plant.start.celsius = 80
+  var layout = [Point.control(:drain)] + List.filled_by(121, i => Point.control(:inlet(i)))
+  layout.insert(reset_at, :reset)
+  var map = RegisterMap(plant)
+  for address, point in layout {
+    map.add(:holding, u16(address), Entry { point, encoding: Encoding { format: :uint16 } })
+  }
+
+  // It starts at both marks, and a tick of draining and cooling takes it under them.
+  var tank = Tank(plant)
+  var words = layout.map(point => u16(if point is :control(:drain) { 100 } else { 0 }))
+  map.write(edit tank, 0, words)
+  tank.tick()
+  expect tank.trips == Set.of([Trip.high_level, :overheat])
+
+  words[reset_at] = bits
+  map.write(edit tank, 0, words)
+  expect tank.trips.has(:high_level) == ((bits & 1) == 0)
+  expect tank.trips.has(:overheat) == ((bits & 4) == 0)
 }
