@@ -23,8 +23,28 @@ pub type BodySize = Int where 1 <= it <= max_body_size
 
 pub data Header { transaction: u16, unit: u8, body_size: BodySize }
 
+// The 16-bit number at this position, which has its high byte first.
+pub spec fn word_at(bytes: [u8], at: Int) -> Int {
+  256 * (bytes.get(at) else 0) + (bytes.get(at + 1) else 0)
+}
+
+// Whether the bytes from `at` to the end are just these words.
+pub spec fn ends_in_words(bytes: [u8], at: Int, words: [u16]) -> Bool {
+  bytes.size == at + 2 * words.size
+    and every i, word in words { word == word_at(bytes, at + 2 * i) }
+}
+
 // Returns none if the bytes aren't Modbus, and then there's no telling where the next frame starts.
 pub fn parse_header(bytes: [u8]) -> Header? {
+  claim never panics
+  claim (result is not none)
+    == (bytes.size >= 7 and word_at(bytes, 2) == 0 and 2 <= word_at(bytes, 4) <= 254)
+  claim if result is some(header) {
+    header.transaction == word_at(bytes, 0)
+      and header.body_size == word_at(bytes, 4) - 1
+      and header.unit == bytes[6]
+  }
+
   if bytes.be16(2) != 0 { return none }
   length = try bytes.be16(4)  // This counts the unit too.
   Header {
@@ -36,6 +56,10 @@ pub fn parse_header(bytes: [u8]) -> Header? {
 
 pub fn Header.frame_reply(self, body: [u8]) -> List<u8> {
   require body.size <= max_body_size
+  claim result.size == 7 + body.size, result[7..] == body, result[6] == @unit
+  claim word_at(result, 0) == @transaction,
+    word_at(result, 2) == 0,
+    word_at(result, 4) == body.size + 1
 
   var frame = List<u8>()
   frame.put_be16(@transaction)
@@ -52,7 +76,39 @@ pub type Request =
   | read(area: Area, start: u16, count: ReadCount)
   | write(start: u16, words: List<u16>)
 
+// Whether the body is a request for function 3, 4, 6 or 16, in the form that Modbus gives it.
+spec fn is_well_formed(body: [u8]) -> Bool {
+  count = word_at(body, 3)
+  match body.first() {
+    some(3 | 4) => body.size == 5 and 1 <= count <= 125
+    some(6) => body.size == 5
+    some(16) => 1 <= count <= 123 and body.size == 6 + 2 * count and body[5] == 2 * count
+    else => false
+  }
+}
+
 pub fn parse_request(body: [u8]) -> Request fails Exception {
+  claim never panics
+  claim terminates
+  claim if is_well_formed(body) {
+    succeeds
+  } else if body.first() is some(3 | 4 | 6 | 16) {
+    fails :illegal_value
+  } else {
+    fails :illegal_function
+  }
+
+  claim if succeeds {
+    match result {
+      :read(area, start, count) => body[0] == (if area is :holding { 3 } else { 4 })
+        and start == word_at(body, 1)
+        and count == word_at(body, 3)
+      :write(start, words) => body[0] is 6 | 16
+        and start == word_at(body, 1)
+        and ends_in_words(body, if body[0] == 6 { 3 } else { 6 }, words)
+    }
+  }
+
   request = match body.first() {
     some(3) => parse_read(:holding, body)
     some(4) => parse_read(:input, body)
@@ -91,12 +147,26 @@ pub fn write_reply(request_body: [u8]) -> List<u8> {
 
 pub fn read_reply(function: u8, words: [u16]) -> List<u8> {
   require words.size <= max_read_count
+  claim ends_in_words(result, 2, words), result[0] == function, result[1] == 2 * words.size
 
   var body: List<u8> = [function, u8(2 * words.size)]
   for word in words { body.put_be16(word) }
   body
 }
 
+pub spec fn is_exception(reply: [u8], function: u8, exception: Exception) -> Bool {
+  code = match exception {
+    :illegal_function => 1
+    :illegal_address => 2
+    :illegal_value => 3
+    :device_failure => 4
+  }
+
+  reply.size == 2 and reply[0] == (function | 0x80) and reply[1] == code
+}
+
 pub fn exception_reply(function: u8, exception: Exception) -> List<u8> {
+  claim is_exception(result, function, exception)
+
   [function | 0x80, exception.code]
 }
