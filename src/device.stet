@@ -1,11 +1,40 @@
 // Answers one Modbus request. Nothing here waits or reads a clock.
-import ./modbus { Exception }
+import ./modbus { Exception, is_exception }
 import ./register_map { RegisterMap }
 import ./tank { Tank }
 
+// Whether this is the reply that the request is owed, and the tank has changed just as it asks.
+spec fn is_answer(map: RegisterMap, body: [u8], before: Tank, after: Tank, reply: [u8]) -> Bool {
+  function = body.first() else return false
+  is_unchanged = identical(after, before)
+  request = modbus.parse_request(body) catch exception {
+    return is_unchanged and is_exception(reply, function, exception)
+  }
+
+  match request {
+    :read(area, start, count) => if map.has_whole_values(area, start, count) {
+      is_unchanged
+        and reply.size == 2 + 2 * count
+        and reply[0] == function
+        and reply[1] == 2 * count
+        and any words: List<u16> {
+          modbus.ends_in_words(reply, 2, words) and map.shows(before, area, start, words)
+        }
+    } else {
+      is_unchanged and is_exception(reply, function, :illegal_address)
+    }
+    :write(start, words) => match map.refusal(before, start, words) {
+      some(exception) => is_unchanged and is_exception(reply, function, exception)
+      none => map.has_written(before, after, start, words) and body.size >= 5 and reply == body[..5]
+    }
+  }
+}
+
 // Takes a request's body, and returns the reply's.
 pub fn answer(map: RegisterMap, edit tank: Tank, body: [u8]) -> List<u8> {
-  require not body.is_empty()
+  require not body.is_empty(), map.is_for(tank.plant)
+  claim never panics
+  claim is_answer(map, body, old tank, tank, result)
 
   // The tank changes only if the request is a write and the reply acknowledges it.
   claim identical(tank, old tank) or (body[0] is 6 | 16 and result == body[..5])
