@@ -21,13 +21,13 @@ fn main() {
   Options { listen: address, map: map_path } = cli.read<Options>("mixing-tank")
   file = settings.json_file<MapFile>(map_path.path())
   map = file.register_map() catch bad_row { fail settings.invalid("--map", "{bad_row}") }
-  with Shared = state.new(file.plant) {
+  with Shared = state.new(map) {
     has_listened = listener.serve(
       address.host,
       address.port,
       talk.options,
       port => Console.line("listening on {address.line_with_port(port)}"),
-      connection => talk.handle_connection(edit connection, map),
+      connection => talk.handle_connection(edit connection),
       talk.send_goodbye,
       background: state.keep_time,
     )

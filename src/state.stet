@@ -3,17 +3,22 @@
 import shared_state { SharedState }
 import tasks
 import ./device
-import ./plant { Plant }
 import ./register_map { RegisterMap }
 import ./tank { Tank }
 import ./units { tick }
 
 pub shared port Shared = SharedState<State>
 
-pub type State { tank: Tank, last_tick: MonotonicTime }
+pub type State { map: Frozen<RegisterMap>, tank: Tank, last_tick: MonotonicTime }
+  // The map was checked against this tank's plant, so it can show whatever the tank holds.
+  claim @map.is_for(@tank.plant)
 
-pub fn new(take plant: Plant) -> SharedState<State> {
-  shared_state.new(State { tank: Tank(plant), last_tick: Clock.monotonic() })
+fn State.new(take map: RegisterMap, now: MonotonicTime) -> State {
+  State { tank: Tank(map.plant), map: Frozen.of(map), last_tick: now }
+}
+
+pub fn new(take map: RegisterMap) -> SharedState<State> {
+  shared_state.new(State(map, Clock.monotonic()))
 }
 
 // Runs every tick that's due, so the tank does the same however often it's asked.
@@ -24,14 +29,19 @@ fn State.catch_up(edit self, now: MonotonicTime) {
   }
 }
 
+fn State.answer(edit self, body: [u8], now: MonotonicTime) -> List<u8> {
+  require not body.is_empty()
+  claim never panics
+
+  @catch_up(now)
+  device.answer(@map, edit @tank, body)
+}
+
 // The whole request is one change, so no tick and no other caller can come between its registers.
-pub fn answer(map: RegisterMap, body: [u8]) -> List<u8> {
+pub fn answer(body: [u8]) -> List<u8> {
   require not body.is_empty()
 
-  shared_state.change(Shared, (state, _) => {
-    state.catch_up(Clock.monotonic())
-    device.answer(map, edit state.tank, body)
-  })
+  shared_state.change(Shared, (state, _) => state.answer(body, Clock.monotonic()))
 }
 
 // Without this, the first caller after a quiet week would wait for a week's ticks.

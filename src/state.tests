@@ -1,10 +1,10 @@
-import ./samples { plant_holding, sample_map }
+import ./samples { sample_map }
 import ./units { Litres }
 
 test "the tank does the same however often it's asked" (gaps_ms: List<u8>) {
   start = Clock.monotonic()
-  var often = State { tank: Tank(plant_holding(0)), last_tick: start }
-  sample_map().write(edit often.tank, 0, [1, 10])  // That's 0.02 litres a tick.
+  var often = State(sample_map(), start)
+  _ = often.answer([16, 0, 0, 0, 2, 4, 0, 1, 0, 10], start)  // That's 0.02 litres a tick.
   var once = copy often, now = start
   for gap in gaps_ms {
     now += Duration.from_ms(gap)

@@ -3,7 +3,6 @@ import net
 import tasks
 import server/listener
 import ./modbus
-import ./register_map { RegisterMap }
 import ./state
 
 pub const options: listener.Options = listener.Options {
@@ -12,14 +11,14 @@ pub const options: listener.Options = listener.Options {
   limits: tasks.Limits { cpu: :per_slice(10s), memory: 1 << 20 },
 }
 
-pub fn handle_connection(edit connection: listener.Connection, map: RegisterMap) {
+pub fn handle_connection(edit connection: listener.Connection) {
   loop {
     connection.mark_idle()  // A shutdown doesn't wait for a connection that is between requests.
 
     // A bad header closes the connection, since the client may be speaking some other protocol.
     header = modbus.parse_header(connection.read_exact(modbus.header_size)) else return
     body = connection.read_exact(header.body_size)
-    connection.send(header.frame_reply(state.answer(map, body)))
+    connection.send(header.frame_reply(state.answer(body)))
   }
 }
 
