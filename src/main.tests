@@ -72,6 +72,47 @@ test "a header that isn't Modbus closes the connection" with scenarios {
   })
 }
 
+// An empty write only listens.
+fn is_closed(connection: Str) -> Bool {
+  reply = write_bytes(connection, [], 100ms)
+  expect reply.bytes().is_empty()
+  reply.is_closed()
+}
+
+test "a minute of silence closes a connection, with no reply" with scenarios {
+  // It falls silent before a request, after one, within a header or within a body.
+  request = frame(1, write_request(0, [1, 2, 3]))
+  sent = each(frame(1, read_level), [], request[..3], request[..request.size - 1])
+  with_server(() => {
+    _ = write_bytes("a", sent, 100ms)
+    wait(59s)
+    expect not is_closed("a")
+    wait(2s)
+    expect is_closed("a")
+    expect read("b", holding, 0, 3) == [0, 0, 0]
+  })
+}
+
+test "a caller who asks within each minute stays connected" with scenarios {
+  with_server(() => {
+    for _ in 0..5 {
+      expect ask("a", read_level) == [4, 2, 0, 0]
+      wait(59s)
+      expect not is_closed("a")
+    }
+  })
+}
+
+test "every unit id reaches the same tank" with scenarios {
+  with_server(() => {
+    for unit in [u8(0), 1, 17, 247, 255] {
+      request: List<u8> = [0, 1, 0, 0, 0, 6, unit, 6, 0, 3, 0, unit]
+      expect write_bytes("a", request, 1s).bytes() == request
+      expect read("b", holding, 3, 1) == [u16(unit)]
+    }
+  })
+}
+
 test "a shutdown doesn't wait for an idle caller" with scenarios {
   with_server(() => {
     expect ask("a", read_level) == [4, 2, 0, 0]

@@ -23,6 +23,12 @@ pub fn new(take map: RegisterMap) -> SharedState<State> {
 
 // Runs every tick that's due, so the tank does the same however often it's asked.
 fn State.catch_up(edit self, now: MonotonicTime) {
+  claim now - @last_tick < 100ms
+  claim @last_tick == old @last_tick or @last_tick <= now
+  claim if succeeds {
+    (@last_tick - old @last_tick).micros() == 100_000 * Tank.tick.calls.size
+  }
+
   while now - @last_tick >= tick {
     @tank.tick()
     @last_tick += tick
@@ -32,6 +38,7 @@ fn State.catch_up(edit self, now: MonotonicTime) {
 fn State.answer(edit self, body: [u8], now: MonotonicTime) -> List<u8> {
   require not body.is_empty()
   claim never panics
+  claim before device.answer(_, _, _) { State.catch_up called }
 
   @catch_up(now)
   device.answer(@map, edit @tank, body)
@@ -40,6 +47,7 @@ fn State.answer(edit self, body: [u8], now: MonotonicTime) -> List<u8> {
 // The whole request is one change, so no tick and no other caller can come between its registers.
 pub fn answer(body: [u8]) -> List<u8> {
   require not body.is_empty()
+  claim shared_state.change.calls.size <= 1
 
   shared_state.change(Shared, (state, _) => state.answer(body, Clock.monotonic()))
 }

@@ -7,6 +7,7 @@ import ./state
 
 pub const options: listener.Options = listener.Options {
   files_per_connection: 0,
+  idle_timeout: 60s,
   shutdown_timeout: 4s,
   limits: tasks.Limits { cpu: :per_slice(10s), memory: 1 << 20 },
 }
