@@ -22,9 +22,12 @@ table Opening | percent: u16 {
 type TripBits = u16 where it <= 7
 
 data Write { water: Opening, brine: Opening, drain: Opening, heater: Opening, reset: TripBits }
-data Step { write: Write, ticks: u8 }
+type Speed = u8 where it <= 100
 
-// The sample plant, written from README.md alone. Its litres are halves, which floats hold exactly.
+data Step { write: Write, ticks: u8, stirrer: Speed }
+
+// The sample plant, written from README.md and NOTES.md alone. Its litres are halves, which floats
+// hold exactly.
 data Model {
   litres: F64,
   celsius: F64 = 20,
@@ -35,6 +38,7 @@ data Model {
   brine: F64 = 0,
   drain: F64 = 0,
   heater: F64 = 0,
+  stirrer: F64 = 0,
   trips: u16 = 0,
 }
 
@@ -81,8 +85,9 @@ fn Model.tick(edit self) {
     @brine = 0
   }
 
-  @probe_celsius += (@celsius - @probe_celsius) * 0.1 / 60
-  @probe_concentration += (@concentration - @probe_concentration) * 0.1 / 60
+  per_second = (1 - @stirrer) / 60 + @stirrer / 3
+  @probe_celsius += (@celsius - @probe_celsius) * 0.1 * per_second
+  @probe_concentration += (@concentration - @probe_concentration) * 0.1 * per_second
 }
 
 fn Write.request(self) -> List<u8> {
@@ -127,6 +132,12 @@ test "the registers agree with a plain model" (start: Start, steps: List<Step>) 
   for step in steps {
     expected: List<u8> = if model.accepts(step.write) { [16, 0, 0, 0, 6] } else { [0x90, 4] }
     expect answer(map, edit tank, step.write.request()) == expected
+
+    // The stirrer's registers are apart from the rest, and no interlock holds it off.
+    stir = concat([[16, 0xFF, 0xFE, 0, 2, 4], F32(step.stirrer).bits().be_bytes()])
+    expect answer(map, edit tank, stir) == [16, 0xFF, 0xFE, 0, 2]
+    model.stirrer = F64(step.stirrer) / 100
+
     for _ in 0..step.ticks {
       tank.tick()
       model.tick()
@@ -141,6 +152,7 @@ test "the registers agree with a plain model" (start: Start, steps: List<Step>) 
     holding = answer(map, edit tank, [3, 0, 0, 0, 7])
     expect F64(word(holding, 0)) == model.water * 100
       and F64(word(holding, 1)) == model.brine * 1000
+    expect answer(map, edit tank, [3, 0xFF, 0xFE, 0, 2])[2..] == stir[6..]
     expect word(holding, 5) == 0 and word(holding, 6) == model.trips
   }
 }

@@ -151,6 +151,22 @@ test "a bad map file stops the start, and the log says why" with scenarios {
   })
 }
 
+test "a plant can have 1,000 inlets, and no more" with scenarios {
+  added = each(998, 999)  // The sample has two.
+  inlet = `{"name": "N", "flow": 1, "celsius": 20, "concentration": 0},`
+  inlets = List.filled_by(added, i => inlet.replace("N", "{i}")).join("")
+  map = brine_map.replace(`"inlets": [`, `"inlets": [` + inlets)
+  scenarios.run(main, autostart: false, files: [("map.json", map)], () => {
+    since = checkpoint()
+    start(arguments)
+    if added == 998 {
+      expect ask("a", read_level) == [4, 2, 0, 0]
+    } else {
+      expect since.exit_codes() == [2] and since.was_logged("at most 1,000 inlets")
+    }
+  })
+}
+
 test "callers share one tank, and a refused write leaves it alone" with scenarios {
   with_server(() => {
     expect ask("a", [6, 0, 3, 1, 0xF4]) == [6, 0, 3, 1, 0xF4]
