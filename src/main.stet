@@ -8,13 +8,19 @@ import settings
 import tasks
 import server/listener
 import ./map_file { MapFile }
+import ./register_map { RegisterMap }
 import ./state { Shared }
 import ./talk
+import ./tank { Tank }
 
 data Options is cli.Cli {
   listen: net.Address,  // where callers connect
   map: cli.File,        // the JSON file that describes the tank and its registers
 }
+
+// Only a request or the clock reaches the tank, and a command only comes from a whole write.
+claim never uses Shared except [state.answer, state.keep_time]
+claim never uses Tank.obey except [RegisterMap.write]
 
 // The exit code is 2 for a bad option or map file, and 1 for any other failure.
 fn main() {

@@ -18,11 +18,14 @@ pub data Controls {
   heater: Percent = 0,
 }
 
-pub spec fn Controls.has(self, control: Control) -> Bool {
-  if control is :inlet(index) { index < @inlets.size }
+pub fn Controls.has(self, control: Control) -> Bool {
+  if control is :inlet(index) { index < @inlets.size } else { true }
 }
 
 pub fn Controls.get(self, control: Control) -> Percent {
+  require @has(control)
+  claim never panics
+
   match control {
     :inlet(index) => @inlets[index]
     :drain => @drain
