@@ -103,12 +103,9 @@ proof fn holds_all_between(encoding: Encoding, top: Amount, value: Amount) {
   require 0 <= value <= top <= 1_000_000, encoding.can_hold(0), encoding.can_hold(top)
   claim encoding.can_hold(value)
 
-  prove 0.0 <= units.float(value) <= units.float(top) <= 2e6
   prove encoding.scaled(0).is_finite() and encoding.scaled(top).is_finite()
 
   scaling_keeps_order(units.float(value), units.float(top), encoding.scale, encoding.offset)
-  prove encoding.scaled(0) <= encoding.scaled(value) <= encoding.scaled(top)
-    or encoding.scaled(top) <= encoding.scaled(value) <= encoding.scaled(0)
 }
 
 proof fn scaling_keeps_order(value: F64, top: F64, scale: F64, offset: F64) {

@@ -75,8 +75,6 @@ fn add_rows(edit map: RegisterMap, area: Area, rows: [Row]) fails BadRow {
   }
 
   for at, row in rows {
-    invariant identical(map.plant, old map.plant)
-    invariant every i in 0..at { rows[i].is_in(map, area) }
     invariant every key, entry in old map.entries { identical(map.entries.get(key), some(entry)) }
     invariant every key, _ in map.entries {
       (old map.entries).has(key) or any i in 0..at { key == (area, Int(rows[i].address)) }

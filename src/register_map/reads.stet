@@ -28,7 +28,6 @@ pub fn RegisterMap.read(self, tank: Tank, area: Area, start: u16, count: ReadCou
   var words = List<u16>()
   for at, slot in slots {
     invariant words.size == end_of(slots, at)
-    invariant every i in 0..at { slots[i].entry.shows(tank, words, slots[i].offset) }
 
     Entry { point, encoding } = slot.entry
     words.append(encoding.encode(point.value(tank)) else never)

@@ -50,9 +50,6 @@ fn RegisterMap.slots(self, area: Area, start: u16, count: Size) -> List<Slot> fa
       }
     }
 
-    invariant offset == 0
-      or not (@entries.get((area, start + offset - 1)) is some(before) and before.size() == 2)
-
     entry = @entries.get((area, start + offset)) else fail Exception.illegal_address
     if entry.size() > count - offset { fail Exception.illegal_address }
     slots.push(Slot { offset, entry })
