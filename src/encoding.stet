@@ -79,6 +79,10 @@ pub fn Encoding.can_hold(self, value: Amount) -> Bool { @format.can_hold(@scaled
 pub fn Encoding.can_show(self, top: Amount) -> Bool {
   require 0 <= top <= 1_000_000
   claim if result { @encode(0) != @encode(top) }
+  claim if @format is not :float32 and @encode(0) is some(low) and @encode(top) is some(high) {
+    result == (low != high)
+  }
+
   claim if result {
     every value: Amount {
       if 0 <= value <= top { @can_hold(value) }

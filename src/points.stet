@@ -56,12 +56,18 @@ pub fn Point.is_in(self, plant: Plant) -> Bool {
   if self is :control(:inlet(index)) { index < plant.inlets.size } else { true }
 }
 
-pub fn Point.is_writable(self) -> Bool { self is :control(_) | :reset }
+pub fn Point.is_writable(self) -> Bool {
+  claim result == (self is not :reading(_) | :trips)
+
+  self is :control(_) | :reset
+}
 
 // A point's value runs from 0 to this.
 pub fn Point.top(self, plant: Plant) -> Amount {
   claim 0 <= result <= 1_000_000
   claim if self is :trips | :reset { result == 7 }
+  claim if self is :reading(:volume) { result == plant.capacity_litres }
+  claim if self is not :trips | :reset | :reading(:volume) { result == 100 }
 
   match self {
     :reading(:volume) => plant.capacity_litres
