@@ -45,7 +45,7 @@ Start from [maps/brine.json](maps/brine.json). Under `plant`, volumes are in lit
 | `trips` | A bit for each latched trip, in a plain `uint16` | no |
 | `reset` | Write the bits of the trips to reset. It reads as 0 | yes |
 
-The server exits with 2, and says why, if entries overlap, if a type and scale can't show a point's whole range, or if two holding entries write the same point.
+The server exits with 2, and says why, if an entry names no point, overlaps another or runs past 65535, if a type and scale can't show a point's whole range, or if two holding entries write the same point.
 
 ## The tank
 It moves in ticks of 100 ms. In each, the drain runs, the inlets blend in by volume, the room draws heat off with a time constant of an hour, and the heater warms the liquid as if it were water. The probe lags behind the blend, with a time constant of a minute in still liquid and 3 seconds at the stirrer's full speed.
@@ -69,11 +69,32 @@ Functions 3 and 4 read, and 6 and 16 write. A request that gets an exception has
 A write is judged as a whole, so one write can reset a trip and restart what it stopped.
 
 ## What's proved
-- A write that isn't acknowledged leaves the tank as it was. One that's accepted gives each control that it covers the value that its words decode to, and moves no other.
-- A read covers only whole values, and all of its words encode one state of the tank.
-- The heater is never on while it's uncovered. With no trip latched, the tank refuses only to turn the heater on or up when it's uncovered or will be by the next tick.
-- The high-level and overheat marks are never reached without their trips, and the heater never goes off by itself without a trip. A latched trip keeps off what it shut off. Time never resets one, and the tank resets just those that it's told to.
-- Each tick changes the volume by just what the valves pass, as far as there's liquid and room, and the tank never overflows.
-- When two liquids blend, the temperature and concentration lie between theirs.
+**Requests,** for any map and any state of the tank, from the bytes of the request to those of the reply:
+- A request gets an exception just when the table above says so, and gets that one. Every other request is carried out, and working out a reply never panics.
+- A write that isn't acknowledged leaves the tank as it was. One that is gives each control that it covers the value in its words, resets just the trips that it names, and changes nothing else.
+- A read covers only whole values, and all of its words show one state of the tank.
+- Each register holds its own point's value, with its entry's type, scaling and word order, and each trip has its own bit. The scaling is done in 64-bit floats, and the proof takes their rounding as it comes.
+- A header is accepted just if its protocol id and length are right, and a reply's frame has that header's transaction and unit.
 
-The rest is only tested: framing and parsing, the checks on the map file, scaling and word order, which reading or trip a register or bit stands for, the sizes of blends, heating and lag, the clock, and that callers who act at once take turns. The tests include a plain model of the tank, and a run of the built server with the largest map and 100 callers.
+**The map:**
+- It has just the rows of its file. No entries overlap, no point is written in two places, and every value that a point can take fits its registers.
+- An entry is refused only for a reason that's given above or in NOTES.md.
+
+**The tank:**
+- The heater is never on while it's uncovered.
+- A trip latches just when the table of trips says, and keeps off what it shut off. Time never resets a trip, and moves no other control.
+- Each tick changes the volume by just what the valves pass, as far as there's liquid and room, and the tank never overflows.
+- Each inlet blends in its own liquid by volume, to within a billionth of a degree or a percent for each inlet in each tick. The blend lies within the range of what was in the tank and what the open inlets bring.
+- The room, the heater and the probe move at the rates above, at every power and speed, to within a billionth in each tick.
+- Before a request is answered, the tank has run one tick for each 100 ms of the clock reading that it was given.
+
+**Where the proofs stop.** These are only tested:
+- reading the map file's JSON, and that a file of sound rows loads as a whole
+- the exact edges of each type's range, and which `float32` scales are too small to show anything
+- joining the parts in a connection: reading frames from the socket, passing on each reply, and closing after a minute of silence
+- that callers who act at once take turns, which rests on Stet's shared state
+- that the clock is real time, and that the task which ticks an idle tank does so
+
+The tests include a plain model of the tank, and a run of the built server with the largest map and 100 callers.
+
+The limits on `plant` are checked at run time, as the file is read. Nothing checks that `main` starts the task which ticks an idle tank. Without it, replies would be the same, but the first after a long quiet would be slow.
