@@ -227,3 +227,24 @@ test "each speed of the stirrer has its own lag" {
     expect tank.probe.concentration == shown
   }
 }
+
+// A reservoir is dosed with 10 ml a minute of a 12% solution, which is 0.08 ppm in an hour.
+test "a dose in parts per million builds up in a large tank, still or flushed" {
+  (flushing, expected_ppm) = each((Percent(0), 0.08), (Percent(100), 0.077392))
+  plant = Plant {
+    ..plant_holding(0),
+    start: Liquid { litres: 900_000, celsius: 20, concentration: 0 },
+    capacity_litres: 1_000_000,
+    high_level_litres: 1_000_000,
+    drain_flow: 1000,
+    inlets: [
+      Inlet { name: "water", flow: 1000, celsius: 20, concentration: 0 },
+      Inlet { name: "dose", flow: 0.01, celsius: 20, concentration: 12 },
+    ],
+  }
+
+  var tank = Tank(plant)
+  tank.set([(water, flushing), (:drain, flushing), (:inlet(1), 100)])
+  tank.run(3600)
+  expect (F64(tank.liquid.concentration) * 10_000).is_near(expected_ppm, 1e-5)
+}
