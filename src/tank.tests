@@ -1,6 +1,6 @@
-import ./plant { Heater, Inlet }
+import ./plant { Heater, Inlet, litres_per_tick }
 import ./samples { plant_holding }
-import ./units { Amount, Litres, float }
+import ./units { Amount, Kilowatts, Litres, LitresPerMinute, float }
 
 const water = Control.inlet(0)
 const brine = Control.inlet(1)
@@ -247,4 +247,83 @@ test "a dose in parts per million builds up in a large tank, still or flushed" {
   tank.set([(water, flushing), (:drain, flushing), (:inlet(1), 100)])
   tank.run(3600)
   expect (F64(tank.liquid.concentration) * 10_000).is_near(expected_ppm, 1e-5)
+}
+
+// A flow from a million litres a minute down to a trickle, with every order of size as likely.
+data Flow { most: LitresPerMinute, halvings: Int where 0 <= it <= 30 }
+
+fn Flow.litres(self) -> LitresPerMinute { @most.div(1 << @halvings, :down) }
+
+data Feed { flow: Flow, liquid: Liquid }
+
+// A temperature and a concentration in floats, whose rounding is far below what a register shows.
+data Exact { celsius: F64, concentration: F64 }
+
+fn exact(liquid: Liquid) -> Exact {
+  Exact { celsius: F64(liquid.celsius), concentration: F64(liquid.concentration) }
+}
+
+fn Exact.move_toward(edit self, target: Exact, share: F64) {
+  @celsius += (target.celsius - @celsius) * share
+  @concentration += (target.concentration - @concentration) * share
+}
+
+// The valves and trips are checked elsewhere, so this takes the flows and controls from the tank.
+test "rounding doesn't add up to a billionth in a minute, whatever the sizes" (
+  start: Liquid,
+  feeds: List<Feed>,
+  drain: Flow,
+  kilowatts: Kilowatts,
+  heater: Percent,
+  stirrer: Percent,
+  room: Celsius,
+) {
+  plant = Plant {
+    capacity_litres: 1_000_000,
+    high_level_litres: 1_000_000,
+    room_celsius: room,
+    start,
+    inlets: List.filled_by(min(feeds.size, 1000), i => Inlet {
+      name: "{i}",
+      flow: feeds[i].flow.litres(),
+      celsius: feeds[i].liquid.celsius,
+      concentration: feeds[i].liquid.concentration,
+    }),
+    drain_flow: drain.litres(),
+    heater: Heater { kilowatts, covered_litres: 0.001, trip_celsius: 100 },
+  }
+
+  var tank = Tank(plant)
+  if tank.trips.is_empty() and start.litres >= 0.001 { tank.set([(:heater, heater)]) }
+  tank.set([(:drain, 100), (:stirrer, stirrer)])
+  if not tank.trips.has(:high_level) {
+    tank.set(List.filled_by(plant.inlets.size, i => (Control.inlet(i), Percent(100))))
+  }
+
+  var blend = exact(start), probe = exact(start)
+  for _ in 0..ticks_per_minute {
+    var litres = max(tank.liquid.litres - litres_per_tick(plant.drain_flow, 100), 0)
+    for i, inlet in plant.inlets {
+      added = min(litres_per_tick(inlet.flow, tank.controls.inlets[i]), 1_000_000 - litres)
+      litres += added
+      if added > 0 {
+        blend.move_toward(exact(feeds[i].liquid), F64(added) / F64(litres))
+      }
+    }
+
+    blend.celsius += (F64(room) - blend.celsius) * 0.1 / 3600
+    if litres >= 0.001 {
+      kilojoules = F64(kilowatts) * F64(tank.controls.heater) / 100 * 0.1
+      blend.celsius = (blend.celsius + kilojoules / (4.186 * F64(litres))).clamp(0, 100)
+    }
+
+    speed = F64(stirrer) / 100
+    probe.move_toward(blend, 0.1 * ((1 - speed) / 60 + speed / 3))
+    tank.tick()
+  }
+
+  expect F64(tank.liquid.concentration).is_near(blend.concentration, 1e-9)
+  expect F64(tank.liquid.celsius).is_near(blend.celsius, 1e-9)
+  expect F64(tank.probe.concentration).is_near(probe.concentration, 1e-9)
+  expect F64(tank.probe.celsius).is_near(probe.celsius, 1e-9)
 }
