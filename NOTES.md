@@ -21,7 +21,8 @@
 - A reset turns nothing back on. Resetting a trip that isn't latched is accepted and does nothing, and a `reset` above 7 is out of range.
 - The overheat trip goes by the liquid and not the probe, so an unstirred tank can trip while it reads cooler than the mark. A hot inlet can trip it too.
 - Between off and full speed, the rate at which the probe catches up rises in a straight line with the stirrer's speed.
-- Values are kept to nine decimal places. Writing what 0 or 100% reads as means exactly that, even if the scaling rounds it.
+- Temperatures and concentrations are kept to 16 decimal places and read to nine. Other values are kept to nine. A map file that gives more places than are kept is refused.
+- Writing what 0 or 100% reads as means exactly that, even if the scaling rounds it.
 - An entry whose 0 and top would read as the same number counts as not showing its range.
 - A point can be shown in any number of entries, but `reset` can't be an input register.
 - Flows don't depend on the level. In the tick that fills the tank to its capacity, the inlets that are listed first get the room that's left.

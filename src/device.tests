@@ -1,5 +1,5 @@
 import ./samples { plant_holding, sample_map }
-import ./units { Amount }
+import ./units { Amount, Fine }
 
 test "any request gets its own function back, or an exception" (
   function: u8,
@@ -121,7 +121,7 @@ table Start | litres: Int | celsius: Int {
 test "the registers agree with a plain model" (start: Start, steps: List<Step>) {
   map = sample_map()
   var plant = plant_holding(Amount(1) * start.litres)
-  plant.start.celsius = Amount(1) * start.celsius
+  plant.start.celsius = Fine(1) * start.celsius
   var tank = Tank(plant)
   var model = Model {
     litres: F64(start.litres),

@@ -2,7 +2,7 @@
 import ./liquid { Liquid, Quality }
 import ./plant { Plant, litres_per_tick }
 import ./tank { Controls }
-import ./units { Amount }
+import ./units { Fine }
 
 // What a tick should leave in the tank, in billionths of a litre.
 pub spec fn expected_volume(plant: Plant, controls: Controls, before: Liquid) -> Int {
@@ -39,8 +39,8 @@ spec fn sources_lie_in(
   controls: Controls,
   before: Liquid,
   quality: Quality,
-  low: Amount,
-  high: Amount,
+  low: Fine,
+  high: Fine,
 ) -> Bool {
   low <= before.get(quality) <= high and every i, inlet in plant.inlets {
     if i < controls.inlets.size and controls.inlets[i] > 0 { low <= inlet.get(quality) <= high }
@@ -61,7 +61,7 @@ pub fn after_flow(plant: Plant, controls: Controls, before: Liquid) -> Liquid {
   require controls.inlets.size == plant.inlets.size, before.litres <= plant.capacity_litres
   claim result.litres.units == expected_volume(plant, controls, before)
 
-  // Each inlet brings its own liquid, and adds at most a billionth of rounding to the blend.
+  // Each inlet brings its own liquid, and rounds the blend by at most a Fine's last place.
   claim every quality: Quality {
     (
       result.content(quality) - content_after(plant, controls, before, quality, plant.inlets.size)
@@ -69,7 +69,7 @@ pub fn after_flow(plant: Plant, controls: Controls, before: Liquid) -> Liquid {
   }
 
   // The blend is never stronger, weaker, hotter or colder than all that went into it.
-  claim every quality: Quality, low: Amount, high: Amount {
+  claim every quality: Quality, low: Fine, high: Fine {
     if sources_lie_in(plant, controls, before, quality, low, high) {
       low <= result.get(quality) <= high
     }
@@ -84,7 +84,7 @@ pub fn after_flow(plant: Plant, controls: Controls, before: Liquid) -> Liquid {
         <= index * liquid.litres.units
     }
 
-    invariant every quality: Quality, low: Amount, high: Amount {
+    invariant every quality: Quality, low: Fine, high: Fine {
       if sources_lie_in(plant, controls, before, quality, low, high) {
         low <= liquid.get(quality) <= high
       }

@@ -1,18 +1,18 @@
 // A body of liquid, and how two of them blend.
 import json { Json }
-import ./units { Amount, Celsius, Litres, Percent }
+import ./units { Celsius, Concentration, Fine, Litres }
 
 // The concentration is of one solute, by volume.
-pub data Liquid is Json { litres: Litres, celsius: Celsius, concentration: Percent }
+pub data Liquid is Json { litres: Litres, celsius: Celsius, concentration: Concentration }
 
 // The two things about a liquid that blend.
 pub type Quality = celsius | concentration
 
-pub spec fn Liquid.get(self, quality: Quality) -> Amount {
+pub spec fn Liquid.get(self, quality: Quality) -> Fine {
   if quality is :celsius { @celsius } else { @concentration }
 }
 
-// How much heat or solute it holds, as billionths of a litre times billionths of the quality.
+// How much heat or solute it holds, as the litres' units times the quality's.
 pub spec fn Liquid.content(self, quality: Quality) -> Int { @litres.units * @get(quality).units }
 
 pub fn Liquid.blended_with(self, added: Liquid) -> Liquid {
@@ -21,7 +21,7 @@ pub fn Liquid.blended_with(self, added: Liquid) -> Liquid {
   claim is_between(result.celsius, @celsius, added.celsius)
   claim is_between(result.concentration, @concentration, added.concentration)
 
-  // Each liquid counts by its volume, to within a billionth of a degree or of a percent.
+  // Each liquid counts by its volume, to within the last place of a Fine.
   claim every quality: Quality {
     (result.content(quality) - @content(quality) - added.content(quality)).abs()
       <= max(result.litres.units - 1, 0)
@@ -38,12 +38,10 @@ pub fn Liquid.blended_with(self, added: Liquid) -> Liquid {
   }
 }
 
-pub spec fn is_between(value: Amount, a: Amount, b: Amount) -> Bool {
-  a <= value <= b or b <= value <= a
-}
+pub spec fn is_between(value: Fine, a: Fine, b: Fine) -> Bool { a <= value <= b or b <= value <= a }
 
-// Whether `value` is `part / whole` of the way from `from` to `to`, or under a billionth further.
-pub spec fn is_part_way(value: Amount, from: Amount, to: Amount, part: Int, whole: Int) -> Bool {
+// Whether `value` is `part / whole` of the way from `from` to `to`, or under one unit further.
+pub spec fn is_part_way(value: Fine, from: Fine, to: Fine, part: Int, whole: Int) -> Bool {
   gone = (value.units - from.units).abs()
   distance = (to.units - from.units).abs()
   is_between(value, from, to) and 0 <= gone * whole - distance * part < whole
@@ -51,11 +49,12 @@ pub spec fn is_part_way(value: Amount, from: Amount, to: Amount, part: Int, whol
 
 // Goes `part / whole` of the way from one temperature or concentration to another. It rounds toward
 // the target, so that a slow approach gets there and doesn't stall just short.
-pub fn move_toward(from: Percent, to: Percent, part: Int, whole: Int) -> Percent {
+pub fn move_toward(from: Fine, to: Fine, part: Int, whole: Int) -> Fine {
+  require 0 <= from <= 100, 0 <= to <= 100
   require 0 <= part <= whole, whole >= 1
   claim is_between(result, from, to)
   claim is_part_way(result, from, to, part, whole)
 
   step = (to - from).abs().units.mul_div(part, whole, :up) else never
-  if from <= to { from + Amount.units(step) } else { from - Amount.units(step) }
+  if from <= to { from + Fine.units(step) } else { from - Fine.units(step) }
 }

@@ -15,13 +15,13 @@ test "no liquid has no effect on a blend" {
   expect nothing.blended_with(nothing) == nothing
 }
 
-test "a blend keeps its solute and its heat, to the last decimal place" (a: Liquid, b: Liquid) {
+test "a blend keeps its solute and its heat, as closely as floats can tell" (a: Liquid, b: Liquid) {
   if a.litres + b.litres > 1_000_000 { return }
   blend = a.blended_with(b)
-  tolerance = float(blend.litres) * 1.001e-9
+  tolerance = float(blend.litres) * 1e-12
   expect solute(blend).is_near(solute(a) + solute(b), tolerance)
   expect heat(blend).is_near(heat(a) + heat(b), tolerance)
 }
 
-fn solute(liquid: Liquid) -> F64 { float(liquid.litres) * float(liquid.concentration) }
-fn heat(liquid: Liquid) -> F64 { float(liquid.litres) * float(liquid.celsius) }
+fn solute(liquid: Liquid) -> F64 { float(liquid.litres) * F64(liquid.concentration) }
+fn heat(liquid: Liquid) -> F64 { float(liquid.litres) * F64(liquid.celsius) }

@@ -2,16 +2,17 @@
 import json { Json }
 import ./liquid { Liquid, Quality }
 import ./units {
-  Amount, Celsius, Kilowatts, Litres, LitresPerMinute, Percent, tick, ticks_per_minute,
+  Celsius, Concentration, Fine, Kilowatts, Litres, LitresPerMinute, Percent, fine_per_billionth,
+  tick, ticks_per_minute,
 }
 
 // Every tick visits every inlet.
 const max_inlets = 1000
 
 // A flow is what a valve passes when it's fully open.
-pub data Inlet { name: Text, flow: LitresPerMinute, celsius: Celsius, concentration: Percent }
+pub data Inlet { name: Text, flow: LitresPerMinute, celsius: Celsius, concentration: Concentration }
 
-pub spec fn Inlet.get(self, quality: Quality) -> Amount {
+pub spec fn Inlet.get(self, quality: Quality) -> Fine {
   if quality is :celsius { @celsius } else { @concentration }
 }
 
@@ -57,15 +58,18 @@ pub fn Heater.warm(self, liquid: Liquid, power: Percent) -> Celsius {
   claim result >= liquid.celsius
   claim if power == 0 { result == liquid.celsius }
 
-  // A kilowatt at 1% gives a joule a tick. The liquid gains that, to the nearest billionth of a
+  // A kilowatt at 1% gives a joule a tick. The liquid gains that, to the 16th decimal place of a
   // degree, unless it reaches 100 degrees first.
-  spec given = @kilowatts.units * power.units
+  spec given = @kilowatts.units * power.units * 10_000_000
   spec per_step = 4186 * liquid.litres.units
   claim 2 * ((result.units - liquid.celsius.units) * per_step - given) <= per_step
   claim 2 * (given - (result.units - liquid.celsius.units) * per_step) <= per_step or result == 100
 
   joules_per_percent = @kilowatts.units * tick.ms() / 100
   joules_per_degree = joules_per_litre_degree * liquid.litres.units
-  rise = joules_per_percent.mul_div(power.units, joules_per_degree, :half_even) else never
-  min(liquid.celsius + Amount.units(rise), 100)
+
+  // A rise that's too large for an Int is over 900 degrees.
+  rise = joules_per_percent.mul_div(power.units * fine_per_billionth, joules_per_degree, :half_even)
+    else return 100
+  liquid.celsius + min(Fine.units(rise), 100 - liquid.celsius)
 }

@@ -1,7 +1,7 @@
 // The things in the tank that a register can be tied to, and their names in a map file.
 import ./plant { Plant }
 import ./tank { Control, Tank, Trip }
-import ./units { Amount }
+import ./units { Amount, Fine, to_amount }
 
 pub type Reading = level | volume | temperature | concentration
 
@@ -88,8 +88,8 @@ pub fn Point.value(self, tank: Tank) -> Amount {
   }
 
   claim if self is :reading(:volume) { result == tank.liquid.litres }
-  claim if self is :reading(:temperature) { result == tank.probe.celsius }
-  claim if self is :reading(:concentration) { result == tank.probe.concentration }
+  claim if self is :reading(:temperature) { is_nearest(result, tank.probe.celsius) }
+  claim if self is :reading(:concentration) { is_nearest(result, tank.probe.concentration) }
   claim if self is :control(control) { result == tank.controls.get(control) }
   claim if self is :reset { result == 0 }
   claim if self is :trips {
@@ -105,12 +105,17 @@ pub fn Point.value(self, tank: Tank) -> Amount {
       :half_even,
     ) else never
     :reading(:volume) => tank.liquid.litres
-    :reading(:temperature) => tank.probe.celsius
-    :reading(:concentration) => tank.probe.concentration
+    :reading(:temperature) => to_amount(tank.probe.celsius)
+    :reading(:concentration) => to_amount(tank.probe.concentration)
     :control(control) => tank.controls.get(control)
     :trips => Amount(1) * bits_of(tank.trips)
     :reset => 0  // So a caller who writes back a block that it has read resets nothing.
   }
+}
+
+// Whether the amount is the fine value, to the nearest billionth.
+spec fn is_nearest(amount: Amount, fine: Fine) -> Bool {
+  (amount.units * 10_000_000 - fine.units).abs() <= 5_000_000
 }
 
 // The bits are those of README.md's table of trips.

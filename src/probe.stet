@@ -1,13 +1,13 @@
 // What the instruments see. The tank as a whole blends at once, but the blend takes time to reach
 // the probe, and that's what the stirrer speeds up.
 import ./liquid { Liquid, is_between, is_part_way, move_toward }
-import ./units { Celsius, Percent, ticks_per_minute }
+import ./units { Celsius, Concentration, Percent, ticks_per_minute }
 
 // The probe's time constant is a minute in still liquid, and 3 seconds at the stirrer's full speed.
 const still_ticks = ticks_per_minute
 const full_speedup = 20
 
-pub data Probe { celsius: Celsius, concentration: Percent }
+pub data Probe { celsius: Celsius, concentration: Concentration }
 
 pub fn Probe.new(liquid: Liquid) -> Probe {
   Probe { celsius: liquid.celsius, concentration: liquid.concentration }

@@ -1,6 +1,6 @@
 import ./plant { Heater, Inlet, litres_per_tick }
 import ./samples { plant_holding }
-import ./units { Amount, Kilowatts, Litres, LitresPerMinute, float }
+import ./units { Amount, Concentration, Fine, Kilowatts, Litres, LitresPerMinute, to_amount }
 
 const water = Control.inlet(0)
 const brine = Control.inlet(1)
@@ -20,7 +20,7 @@ test "inlets fill the tank in proportion to their openings" {
   tank.set([(water, 75), (brine, 25)])
   tank.run(40)
   expect tank.liquid.litres == 400
-  expect float(tank.liquid.concentration).is_near(5, 1e-5)
+  expect F64(tank.liquid.concentration).is_near(5, 1e-5)
 }
 
 test "a command leaves the other controls alone" {
@@ -47,7 +47,7 @@ test "flushing follows the textbook curve for a stirred tank" {
   tank.set([(brine, 100), (:drain, 100)])
   tank.run(50)  // That's one tankful.
   expect tank.liquid.litres == 500
-  expect float(tank.liquid.concentration).is_near(20 * (1 - (-1.0).exp()), 0.01)
+  expect F64(tank.liquid.concentration).is_near(20 * (1 - (-1.0).exp()), 0.01)
 }
 
 test "every inlet brings its own liquid, at its own flow" {
@@ -55,8 +55,8 @@ test "every inlet brings its own liquid, at its own flow" {
   plant.inlets = List.filled_by(9, i => Inlet {
     name: "inlet {i}",
     flow: Amount(60) * (i + 1),
-    celsius: Amount(7) * (i + 1),
-    concentration: Amount(11) * (9 - i),
+    celsius: Fine(7) * (i + 1),
+    concentration: Fine(11) * (9 - i),
   })
 
   index = each(0..9)
@@ -94,10 +94,10 @@ test "the heater warms by its power over the volume, and the room cools" {
   var tank = tank_holding(200)
   tank.set([(:heater, 50)])
   tank.run(40)
-  expect float(tank.liquid.celsius).is_near(30, 0.1)
+  expect F64(tank.liquid.celsius).is_near(30, 0.1)
   tank.set([(:heater, 0)])
   tank.run(3600)
-  expect float(tank.liquid.celsius).is_near(20 + 10 * (-1.0).exp(), 0.1)
+  expect F64(tank.liquid.celsius).is_near(20 + 10 * (-1.0).exp(), 0.1)
 }
 
 test "the heater is refused below its mark, along with the rest of the command" {
@@ -184,9 +184,11 @@ test "a dose shows at the probe sooner when it's stirred" {
   tank.run(time_constant)
   ticks = 10 * time_constant
   caught_up = 1 - (1 - 1 / F64(ticks)).powi(ticks + 1)  // The dose's own tick counts too.
-  expect float(tank.probe.concentration).is_near(10 * caught_up, 1e-5)
-  expect float(tank.probe.celsius).is_near(20 + 20 * caught_up, 0.3)  // The room cools it a little.
+  expect F64(tank.probe.concentration).is_near(10 * caught_up, 1e-5)
+  expect F64(tank.probe.celsius).is_near(20 + 20 * caught_up, 0.3)  // The room cools it a little.
   tank.run(30 * time_constant)
+  expect to_amount(tank.probe.concentration) == 10
+  tank.run(10 * time_constant)
   expect tank.probe.concentration == 10
 }
 
@@ -210,13 +212,13 @@ test "a trip leaves running whatever it doesn't shut off" {
 
 test "each speed of the stirrer has its own lag" {
   // The dose opens a gap of 10%, and this is how much of it the first tick closes.
-  cases: List<(Percent, Percent)> = [
-    (0, 0.016666667),
-    (0.01, 0.016698334),
-    (10, 0.048333334),
+  cases: List<(Percent, Concentration)> = [
+    (0, 0.0166666666666667),
+    (0.01, 0.0166983333333334),
+    (10, 0.0483333333333334),
     (50, 0.175),
-    (99, 0.330166667),
-    (100, 0.333333334),
+    (99, 0.3301666666666667),
+    (100, 0.3333333333333334),
   ]
   for (stirrer, shown) in cases {
     var plant = plant_holding(100)
