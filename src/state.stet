@@ -40,6 +40,11 @@ fn State.answer(edit self, body: [u8], now: MonotonicTime) -> List<u8> {
   claim never panics
   claim before device.answer(_, _, _) { State.catch_up called }
 
+  // The tank has caught up with this very reading of the clock, and the reply is the device's.
+  claim now - @last_tick < 100ms
+  claim @last_tick == old @last_tick or @last_tick <= now
+  claim device.answer returned result
+
   @catch_up(now)
   device.answer(@map, edit @tank, body)
 }
