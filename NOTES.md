@@ -1,9 +1,11 @@
 # Notes
 
 ## Open questions
-- **What does "would leave it uncovered" cover?** Taken as: a write that turns the heater on or up is refused if the heater is uncovered now, or will be in the next 100 ms with the valves as that same write leaves them. A write that only opens the drain under a running heater is accepted, and the heater trips off when the level gets there.
+- **What does "would leave it uncovered" cover?** Taken as: a write that turns the heater on or up is refused if the heater is uncovered now, or will be in the next 100 ms with the valves as that same write leaves them. A write that only opens the drain under a running heater is accepted, and the heater trips off when the level gets there. So is one that opens the drain and leaves the heater as it is or turns it down, even if it trips in the next tick. The other choice is to refuse every write that leaves the heater on and about to be uncovered, which could refuse an operator who opens the drain or shuts an inlet.
 - **May a caller read half of a two-register value?** Taken as no, since two such reads would come from two instants.
 - **Are there coils?** The spec speaks only of registers, so there are none. A valve is an opening from 0 to 100%, and a scale of 0.01 makes it an on/off register.
+- **Should a tank read empty while the drain outruns the inlets?** Taken as no. The drain runs first, so one tick's inflow stays in the tank: a litre, in the sample with the water and the drain fully open. Running it last would read 0, but a full tank would then never read full while it drains.
+- **Is a billionth of a litre a tick fine enough for a valve?** Taken as yes, since it's under half a millilitre a day. But 10 microlitres a minute runs 2% fast, and flows that balance on paper may not quite: two inlets of 200 against a drain of 400 lose a billionth a tick, so at exactly `covered_litres` the heater is refused.
 
 ## Rules that must always hold
 1. My write takes effect completely, or it's refused and changes nothing.

@@ -83,14 +83,14 @@ A write is judged as a whole, so one write can reset a trip and restart what it 
 **The tank:**
 - The heater is never on while it's uncovered.
 - A trip latches just when the table of trips says, and keeps off what it shut off. Time never resets a trip, and moves no other control.
-- Each tick changes the volume by just what the valves pass, as far as there's liquid and room, and the tank never overflows.
+- Each tick changes the volume by just what the valves pass, as far as there's liquid and room, and the tank never overflows. What each valve passes is rounded to a billionth of a litre.
 - Each inlet blends in its own liquid by volume, to 16 decimal places of a degree or a percent for each inlet in each tick. The blend lies within the range of what was in the tank and what the open inlets bring.
 - The room, the heater and the probe move at the rates above, at every power and speed, to 16 decimal places in each tick.
 - Before a request is answered, the tank has run one tick for each 100 ms of the clock reading that it was given.
 
 **Where the proofs stop.** These are only tested:
 - reading the map file's JSON, and that a file of sound rows loads as a whole
-- that the rounding of each tick doesn't add up to anything that a register shows, over a minute in any tank and an hour in a dosed reservoir
+- that the rounding of temperatures and concentrations doesn't add up as the ticks go by
 - the exact edges of each type's range, and which `float32` scales are too small to show anything
 - joining the parts in a connection: reading frames from the socket, passing on each reply, and closing after a minute of silence
 - that callers who act at once take turns, which rests on Stet's shared state
@@ -98,4 +98,4 @@ A write is judged as a whole, so one write can reset a trip and restart what it 
 
 The tests include a plain model of the tank, and a run of the built server with the largest map and 100 callers.
 
-The limits on `plant` are checked at run time, as the file is read. Nothing checks that `main` starts the task which ticks an idle tank. Without it, replies would be the same, but the first after a long quiet would be slow.
+The limits on `plant` are checked at run time, as the file is read. Nothing checks that `main` starts the task which ticks an idle tank. Without it, the first reply after a long quiet would be slow, and with hundreds of inlets the tank could fall too far behind to answer.
