@@ -1,10 +1,13 @@
-// The map file: its shape, and how its rows become a register map.
+// The map file: its shape, and how its rows become a register map and a bit map.
 import json { Json }
+import ./bit_map { BitEntry, BitMap, BitProblem, OnPercent }
+import ./bit_points { BitPoint }
 import ./encoding { Encoding, Format, WordOrder }
-import ./modbus { Area }
+import ./modbus { Area, BitArea }
 import ./plant { Plant }
 import ./points { Point }
 import ./register_map { Entry, Problem, RegisterMap }
+import ./units { Amount }
 
 pub data Row {
   address: u16,
@@ -17,7 +20,15 @@ pub data Row {
 
 Row is Json { format as "type" }
 
-pub data MapFile is Json { plant: Plant, holding: List<Row> = [], input: List<Row> = [] }
+pub data BitRow is Json { address: u16, point: Text, on: Amount? = none }
+
+pub data MapFile is Json {
+  plant: Plant,
+  holding: List<Row> = [],
+  input: List<Row> = [],
+  coils: List<BitRow> = [],
+  discrete: List<BitRow> = [],
+}
 
 pub data BadRow { area: Area, address: u16, point: Text, problem: Problem }
 
@@ -91,4 +102,35 @@ fn Row.entry(self, plant: Plant) -> Entry fails Problem {
     point: Point.named(@point, plant) else fail Problem.unknown_point,
     encoding: Encoding { format: @format, scale: @scale, offset: @offset, word_order: @word_order },
   }
+}
+
+pub data BadBitRow { area: BitArea, address: u16, point: Text, problem: BitProblem }
+
+pub BadBitRow is Shown {
+  fn text(self) -> LogLine {
+    kind: Literal = if @area is :coils { "coil" } else { "discrete input" }
+    "{kind} {@address}, {@point}: {@problem.explanation}"
+  }
+}
+
+pub fn MapFile.bit_map(self) -> BitMap fails BadBitRow {
+  var map = BitMap(@plant)
+  add_bit_rows(edit map, :coils, @coils)
+  add_bit_rows(edit map, :discrete, @discrete)
+  map
+}
+
+fn add_bit_rows(edit map: BitMap, area: BitArea, rows: [BitRow]) fails BadBitRow {
+  for row in rows {
+    map.add(area, row.address, row.entry(area, map.plant)) catch problem {
+      fail BadBitRow { area, address: row.address, point: row.point, problem }
+    }
+  }
+}
+
+fn BitRow.entry(self, area: BitArea, plant: Plant) -> BitEntry fails BitProblem {
+  point = BitPoint.named(@point, plant) else fail BitProblem.unknown_point
+  on = @on else return BitEntry { point }
+  if area is not :coils or point is not :control(_) { fail BitProblem.on_is_unused }
+  BitEntry { point, on: OnPercent.of(on) else fail BitProblem.on_out_of_range }
 }

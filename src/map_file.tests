@@ -45,3 +45,44 @@ test "a control is written in one place, and may be shown in others" {
 }
 
 expect problem_with([row(0, "inlet.oil")]) == :unknown_point
+
+fn bit(address: u16, point: Str, on: Amount? = none) -> BitRow { BitRow { address, point, on } }
+
+fn bit_problem_with(coils: [BitRow] = [], discrete: [BitRow] = []) -> BitProblem? {
+  _ = MapFile { plant: plant_holding(0), coils, discrete }.bit_map() catch bad {
+    return bad.problem
+  }
+
+  none
+}
+
+test "each list of bits has its own addresses, and an address has one entry" {
+  address = u16(each(0, 65_535))
+  rows = [bit(address, "drain"), bit(address, "trip.overheat")]
+  expect bit_problem_with(rows) == :shared_address
+  expect bit_problem_with(discrete: rows) == :shared_address
+  expect bit_problem_with(rows[..1], rows[1..]) is none
+}
+
+test "a point is written by one coil, and may be shown by other bits" {
+  point = each("drain", "inlet.brine", "reset.overheat")
+  expect bit_problem_with([bit(0, point), bit(9, point)]) == :written_twice
+  expect bit_problem_with([bit(0, "drain", 10), bit(1, "drain", 20)]) == :written_twice
+  expect bit_problem_with([bit(0, "trip.overheat"), bit(1, "trip.overheat")]) is none
+  expect bit_problem_with([bit(0, "drain")], [bit(0, "drain"), bit(1, "drain")]) is none
+  expect bit_problem_with(discrete: [bit(0, "reset.overheat")]) == :reset_is_discrete
+}
+
+test "`on` is a percent above 0, and only for a control's coil" {
+  expect bit_problem_with([bit(0, "drain", each(Amount(0.000_000_001), 100))]) is none
+  too_far = each(Amount(-1), 0, 100.000_000_001)
+  expect bit_problem_with([bit(0, "drain", too_far)]) == :on_out_of_range
+  expect bit_problem_with([bit(0, each("reset.overheat", "trip.overheat"), 100)]) == :on_is_unused
+  expect bit_problem_with(discrete: [bit(0, "drain", 100)]) == :on_is_unused
+}
+
+test "bits and registers don't share the points that hold trips" {
+  expect bit_problem_with([bit(0, each("trips", "reset"))]) == :unknown_point
+  point = each("reset.overheat", "trip.overheat", "cause.overheat")
+  expect problem_with([row(0, point)]) == :unknown_point
+}

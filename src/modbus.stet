@@ -11,6 +11,9 @@ const max_write_count = 123
 // The two areas of registers, each numbered from 0. Callers can only read the input registers.
 pub type Area = holding | input
 
+// The two areas of bits, each numbered from 0 too. Callers can only read the discrete inputs.
+pub type BitArea = coils | discrete
+
 pub table Exception | code: u8 {
   illegal_function  | 1
   illegal_address   | 2

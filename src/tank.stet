@@ -37,7 +37,7 @@ pub fn Controls.get(self, control: Control) -> Percent {
 pub type Trip = high_level | dry_heater | overheat
 
 // Whether the liquid is past the trip's mark.
-fn Trip.has_cause(self, plant: Plant, liquid: Liquid) -> Bool {
+pub fn Trip.has_cause(self, plant: Plant, liquid: Liquid) -> Bool {
   match self {
     :high_level => liquid.litres >= plant.high_level_litres
     :dry_heater => liquid.litres < plant.heater.covered_litres

@@ -1,0 +1,35 @@
+// The things in the tank that a coil or a discrete input can be tied to, and their names in a map
+// file.
+import ./plant { Plant }
+import ./points { Point }
+import ./tank { Control, Tank, Trip }
+
+pub type BitPoint = control(Control) | reset(Trip) | trip(Trip) | cause(Trip)
+
+pub fn BitPoint.named(name: Str, plant: Plant) -> BitPoint? {
+  if name.strip_prefix("reset.") is some(rest) { return :reset(try Trip.from_name(rest)) }
+  if name.strip_prefix("trip.") is some(rest) { return :trip(try Trip.from_name(rest)) }
+  if name.strip_prefix("cause.") is some(rest) { return :cause(try Trip.from_name(rest)) }
+  :control(try control_named(name, plant))
+}
+
+fn control_named(name: Str, plant: Plant) -> Control? {
+  if Point.named(name, plant) is some(:control(control)) { control } else { none }
+}
+
+pub fn BitPoint.is_in(self, plant: Plant) -> Bool {
+  if self is :control(control) { Point.control(control).is_in(plant) } else { true }
+}
+
+pub fn BitPoint.is_writable(self) -> Bool { self is :control(_) | :reset(_) }
+
+pub fn BitPoint.is_set(self, tank: Tank) -> Bool {
+  require @is_in(tank.plant)
+
+  match self {
+    :control(control) => tank.controls.get(control) > 0
+    :reset(_) => false  // So a caller who writes back a block that it has read resets nothing.
+    :trip(trip) => tank.trips.has(trip)
+    :cause(trip) => trip.has_cause(tank.plant, tank.liquid)
+  }
+}

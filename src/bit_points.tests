@@ -1,0 +1,46 @@
+import ./samples { plant_holding }
+import ./tank { Command }
+import ./units { Litres }
+
+test "bit points are found by name" {
+  plant = plant_holding(0)
+  expect BitPoint.named("inlet.brine", plant) == :control(:inlet(1))
+  expect BitPoint.named("reset.high_level", plant) == :reset(:high_level)
+  expect BitPoint.named("trip.dry_heater", plant) == :trip(:dry_heater)
+  expect BitPoint.named("cause.overheat", plant) == :cause(:overheat)
+
+  unknown = each("trips", "reset", "reset.", "trip.heater", "overheat", "inlet.oil", "")
+  expect BitPoint.named(unknown, plant) is none
+}
+
+test "a control reads 1 when it's above 0, however little" {
+  var tank = Tank(plant_holding(0))
+  expect not BitPoint.control(:drain).is_set(tank)
+  tank.obey(Command { settings: Map.of_pairs([(Control.drain, 0.000_000_001)]) })
+  expect BitPoint.control(:drain).is_set(tank) and not BitPoint.control(:stirrer).is_set(tank)
+}
+
+test "a cause shows its mark, whether or not the trip is latched" {
+  (litres, is_dry, is_high) = each(
+    (Litres(99.999_999_999), true, false),
+    (Litres(100), false, false),
+    (Litres(899.999_999_999), false, false),
+    (Litres(900), false, true),
+  )
+  tank = Tank(plant_holding(litres))
+  expect BitPoint.cause(:dry_heater).is_set(tank) == is_dry
+  expect BitPoint.cause(:high_level).is_set(tank) == is_high
+  expect not BitPoint.trip(:dry_heater).is_set(tank)
+}
+
+test "an overheat's cause goes by the liquid, and its trip outlasts it" {
+  var plant = plant_holding(100)
+  plant.start.celsius = 80
+  var tank = Tank(plant)
+  expect BitPoint.cause(:overheat).is_set(tank) and BitPoint.trip(:overheat).is_set(tank)
+
+  tank.obey(Command { settings: Map.of_pairs([(Control.inlet(0), 100)]) })
+  tank.tick()
+  expect not BitPoint.cause(:overheat).is_set(tank) and BitPoint.trip(:overheat).is_set(tank)
+  expect not BitPoint.reset(:overheat).is_set(tank)
+}
