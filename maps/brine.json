@@ -25,5 +25,23 @@
     {"address": 3, "point": "temperature", "type": "float32"},
     {"address": 5, "point": "concentration", "type": "float32", "word_order": "low_first"},
     {"address": 7, "point": "trips", "type": "uint16"}
+  ],
+  "coils": [
+    {"address": 0, "point": "inlet.water"},
+    {"address": 1, "point": "inlet.brine", "on": 50},
+    {"address": 2, "point": "drain"},
+    {"address": 3, "point": "stirrer"},
+    {"address": 4, "point": "heater"},
+    {"address": 5, "point": "reset.high_level"},
+    {"address": 6, "point": "reset.dry_heater"},
+    {"address": 7, "point": "reset.overheat"}
+  ],
+  "discrete": [
+    {"address": 0, "point": "trip.high_level"},
+    {"address": 1, "point": "trip.dry_heater"},
+    {"address": 2, "point": "trip.overheat"},
+    {"address": 3, "point": "cause.high_level"},
+    {"address": 4, "point": "cause.dry_heater"},
+    {"address": 5, "point": "cause.overheat"}
   ]
 }

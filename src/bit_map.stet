@@ -1,7 +1,8 @@
 // Ties the addresses of coils and discrete inputs to points, and reads and writes runs of them.
 import ./bit_points { BitPoint }
-import ./modbus { BitArea }
+import ./modbus { BitArea, BitReadCount, Exception }
 import ./plant { Plant }
+import ./tank { Tank }
 import ./units { Percent }
 
 pub type OnPercent = Percent where it > 0
@@ -42,4 +43,21 @@ pub fn BitMap.add(edit self, area: BitArea, address: u16, entry: BitEntry) fails
   }
 
   @entries[(area, Int(address))] = entry
+}
+
+// Whether the plant has the points that the entries were checked against.
+pub fn BitMap.is_for(self, plant: Plant) -> Bool { @plant.inlets.size == plant.inlets.size }
+
+// Every bit comes from the one tank that's passed in, which can't change during the call.
+pub fn BitMap.read(self, tank: Tank, area: BitArea, start: u16, count: BitReadCount) -> List<Bool>
+    fails Exception {
+  require @is_for(tank.plant)
+
+  var bits = List<Bool>()
+  for offset in 0..count {
+    entry = @entries.get((area, start + offset)) else fail Exception.illegal_address
+    bits.push(entry.point.is_set(tank))
+  }
+
+  bits
 }

@@ -1,4 +1,5 @@
 // Answers one Modbus request. Nothing here waits or reads a clock.
+import ./bit_map { BitMap }
 import ./modbus { Exception, is_exception }
 import ./register_map { RegisterMap }
 import ./tank { Tank }
@@ -27,27 +28,33 @@ spec fn is_answer(map: RegisterMap, body: [u8], before: Tank, after: Tank, reply
       some(exception) => is_unchanged and is_exception(reply, function, exception)
       none => map.has_written(before, after, start, words) and body.size >= 5 and reply == body[..5]
     }
+    :read_bits(_, _, _) => is_unchanged
   }
 }
 
 // Takes a request's body, and returns the reply's.
-pub fn answer(map: RegisterMap, edit tank: Tank, body: [u8]) -> List<u8> {
-  require not body.is_empty(), map.is_for(tank.plant)
+pub fn answer(map: RegisterMap, bit_map: BitMap, edit tank: Tank, body: [u8]) -> List<u8> {
+  require not body.is_empty(), map.is_for(tank.plant), bit_map.is_for(tank.plant)
   claim never panics
   claim is_answer(map, body, old tank, tank, result)
 
   // The tank changes only if the request is a write and the reply acknowledges it.
   claim identical(tank, old tank) or (body[0] is 6 | 16 and result == body[..5])
 
-  carry_out(map, edit tank, body) catch exception { modbus.exception_reply(body[0], exception) }
+  carry_out(map, bit_map, edit tank, body) catch exception {
+    modbus.exception_reply(body[0], exception)
+  }
 }
 
-fn carry_out(map: RegisterMap, edit tank: Tank, body: [u8]) -> List<u8> fails Exception {
+fn carry_out(map: RegisterMap, bit_map: BitMap, edit tank: Tank, body: [u8]) -> List<u8>
+    fails Exception {
   match modbus.parse_request(body) {
     :read(area, start, count) => modbus.read_reply(body[0], map.read(tank, area, start, count))
     :write(start, words) => {
       map.write(edit tank, start, words)
       modbus.write_reply(body)
     }
+    :read_bits(area, start, count) =>
+      modbus.read_bits_reply(body[0], bit_map.read(tank, area, start, count))
   }
 }

@@ -1,16 +1,19 @@
 // These tests run the real main on a simulated network and clock, so a wait takes no time and a
 // race can be repeated.
+import codec
 import tasks
 import server/scenarios { checkpoint, close, move_clock, send_sigterm, start, wait, write_bytes }
 
 const brine_map: [u8] = embed "../maps/brine.json"
 const arguments: List<Text> = ["--listen", "127.0.0.1:8090", "--map", "map.json"]
 
-fn with_server(scenario: fn()) {
+fn with_server(scenario: fn()) { with_map(brine_map, scenario) }
+
+fn with_map(map: [u8], scenario: fn()) {
   scenarios.run(
     main,
     settings: arguments.map(text => text[..]),
-    files: [("map.json", brine_map)],
+    files: [("map.json", map)],
     scenario,
   )
 }
@@ -48,7 +51,7 @@ const read_level: List<u8> = [4, 0, 0, 0, 1]
 
 test "an exception leaves the connection open" with scenarios {
   with_server(() => {
-    expect ask("a", [1, 0, 0, 0, 1]) == [0x81, 1]
+    expect ask("a", [7, 0, 0, 0, 1]) == [0x87, 1]
     expect ask("a", [4, 0x10, 0, 0, 1]) == [0x84, 2]
     expect ask("a", [4, 0, 0, 0, 0]) == [0x84, 3]
     expect ask("a", read_level) == [4, 2, 0, 0]
@@ -141,6 +144,17 @@ test "a bad map file stops the start, and the log says why" with scenarios {
     (`"covered_litres": 200`, `"covered_litres": 950`, "must be below high_level_litres"),
     (`"covered_litres": 200`, `"covered_litres": 0`, "must be at least 0.001"),
     (`"concentration": 24`, `"concentration": 101`, "concentration"),
+    (`"coils": [`, `"coils": [{"address": 8, "point": "drain"},`, "coil 2, drain: an earlier coil"),
+    (`"trip.overheat"`, `"reset.overheat"`, "discrete input 2, reset.overheat: it has to be a"),
+    (`"inlet.water"}`, `"inlet.water", "on": 0}`, "coil 0, inlet.water: "),
+    (`"reset.high_level"`, `"reset.high_level", "on": 50`, "is only for a control's coil"),
+    (`"reset.overheat"`, `"trips"`, "coil 7, trips: there's no such point"),
+    (`"stirrer"}`, `"stirrer", "type": "uint16"}`, ":33: the name at column 40 isn't allowed"),
+    (
+      `7, "point": "reset.overheat"`,
+      `65536, "point": "reset.overheat"`,
+      ":37: address must be 0 to 65535",
+    ),
   )
   map = brine_map.replace(right, wrong)
   scenarios.run(main, autostart: false, files: [("map.json", map)], () => {
@@ -250,5 +264,34 @@ test "callers who read a filling tank at once each see one instant" with scenari
         },
       )
     })
+  })
+}
+
+fn hex(digits: Str) -> List<u8> {
+  codec.from_hex(digits.replace(" ", "")) else panic("not hex")
+}
+
+// The request and the reply are in hex, without their headers.
+fn exchange(request: Str, reply: Str) { expect ask("a", hex(request)) == hex(reply) }
+
+test "bits show what registers have done" with scenarios {
+  with_server(() => {
+    exchange("02 0000 0006", "02 01 10")
+    write("b", 0, [1000, 0, 0, 1])
+    exchange("01 0000 0008", "01 01 09")
+    wait(50s)
+    exchange("02 0000 0006", "02 01 00")
+    wait(50s)
+    exchange("02 0000 0006", "02 01 09")
+    exchange("01 0000 0008", "01 01 08")
+  })
+}
+
+test "a map with neither list of bits still loads" with scenarios {
+  (before_lists, _) = brine_map.cut_bytes(",\n  \"coils\"")
+  with_map(concat([before_lists, "}"]), () => {
+    exchange("01 0000 0001", "81 02")
+    exchange("02 0000 0001", "82 02")
+    expect ask("a", read_level) == [4, 2, 0, 0]
   })
 }

@@ -7,6 +7,7 @@ pub const header_size = 7
 const max_body_size = 253
 const max_read_count = 125
 const max_write_count = 123
+const max_bit_read_count = 2000
 
 // The two areas of registers, each numbered from 0. Callers can only read the input registers.
 pub type Area = holding | input
@@ -74,15 +75,18 @@ pub fn Header.frame_reply(self, body: [u8]) -> List<u8> {
 }
 
 pub type ReadCount = Int where 1 <= it <= max_read_count
+pub type BitReadCount = Int where 1 <= it <= max_bit_read_count
 
 pub type Request =
   | read(area: Area, start: u16, count: ReadCount)
   | write(start: u16, words: List<u16>)
+  | read_bits(area: BitArea, start: u16, count: BitReadCount)
 
-// Whether the body is a request for function 3, 4, 6 or 16, in the form that Modbus gives it.
+// Whether the body is a request for function 1, 2, 3, 4, 6 or 16, in the form that Modbus gives it.
 spec fn is_well_formed(body: [u8]) -> Bool {
   count = word_at(body, 3)
   match body.first() {
+    some(1 | 2) => body.size == 5 and 1 <= count <= 2000
     some(3 | 4) => body.size == 5 and 1 <= count <= 125
     some(6) => body.size == 5
     some(16) => 1 <= count <= 123 and body.size == 6 + 2 * count and body[5] == 2 * count
@@ -95,7 +99,7 @@ pub fn parse_request(body: [u8]) -> Request fails Exception {
   claim terminates
   claim if is_well_formed(body) {
     succeeds
-  } else if body.first() is some(3 | 4 | 6 | 16) {
+  } else if body.first() is some(1 | 2 | 3 | 4 | 6 | 16) {
     fails :illegal_value
   } else {
     fails :illegal_function
@@ -109,10 +113,15 @@ pub fn parse_request(body: [u8]) -> Request fails Exception {
       :write(start, words) => body[0] is 6 | 16
         and start == word_at(body, 1)
         and ends_in_words(body, if body[0] == 6 { 3 } else { 6 }, words)
+      :read_bits(area, start, count) => body[0] == (if area is :coils { 1 } else { 2 })
+        and start == word_at(body, 1)
+        and count == word_at(body, 3)
     }
   }
 
   request = match body.first() {
+    some(1) => parse_read_bits(:coils, body)
+    some(2) => parse_read_bits(:discrete, body)
     some(3) => parse_read(:holding, body)
     some(4) => parse_read(:input, body)
     some(6) => parse_write_one(body)
@@ -126,6 +135,11 @@ pub fn parse_request(body: [u8]) -> Request fails Exception {
 fn parse_read(area: Area, body: [u8]) -> Request? {
   if body.size != 5 { return none }
   :read(area, try body.be16(1), try ReadCount.of(try body.be16(3)))
+}
+
+fn parse_read_bits(area: BitArea, body: [u8]) -> Request? {
+  if body.size != 5 { return none }
+  :read_bits(area, try body.be16(1), try BitReadCount.of(try body.be16(3)))
 }
 
 fn parse_write_one(body: [u8]) -> Request? {
@@ -155,6 +169,23 @@ pub fn read_reply(function: u8, words: [u16]) -> List<u8> {
   var body: List<u8> = [function, u8(2 * words.size)]
   for word in words { body.put_be16(word) }
   body
+}
+
+// Each byte holds eight bits, from its lowest up.
+pub fn read_bits_reply(function: u8, bits: [Bool]) -> List<u8> {
+  require bits.size <= max_bit_read_count
+
+  byte_count = bits.size.ceil_div(8)
+  concat([[function, u8(byte_count)], List.filled_by(byte_count, i => pack_byte(bits, 8 * i))])
+}
+
+fn pack_byte(bits: [Bool], first: Size) -> u8 {
+  var byte: u8 = 0
+  for place in 0..8 {
+    if bits.get(first + place) == true { byte |= 1 << place }
+  }
+
+  byte
 }
 
 pub spec fn is_exception(reply: [u8], function: u8, exception: Exception) -> Bool {

@@ -19,7 +19,7 @@ test "a read asks for 1 to 125 registers" {
   expect parse_request([3, 0, 0, 0, 1, 0]) fails :illegal_value
 }
 
-expect parse_request([1, 0, 0, 0, 1]) fails :illegal_function
+expect parse_request([7, 0, 0, 0, 1]) fails :illegal_function
 expect read_reply(3, [0x022B, 0, 0x64]) == [3, 6, 0x02, 0x2B, 0, 0, 0, 0x64]
 
 test "a write's count, byte count and size have to agree" {
@@ -37,4 +37,24 @@ test "a write's count, byte count and size have to agree" {
     [16, 0, 1, 0, 1, 2, 0, 10, 0],
   ]
   for body in bad { expect parse_request(body) fails :illegal_value }
+}
+
+test "a read asks for 1 to 2,000 bits" {
+  expect parse_request([1, 0, 0x13, 0, 1]) == :read_bits(:coils, 19, 1)
+  expect parse_request([2, 0xFF, 0xFF, 0x07, 0xD0]) == :read_bits(:discrete, 65_535, 2000)
+  function = u8(each(1, 2))
+  expect parse_request([function, 0, 0, 0, 0]) fails :illegal_value
+  expect parse_request([function, 0, 0, 0x07, 0xD1]) fails :illegal_value
+  expect parse_request([function, 0, 0, 0]) fails :illegal_value
+  expect parse_request([function, 0, 0, 0, 1, 0]) fails :illegal_value
+}
+
+fn bits_of(digits: Str) -> List<Bool> { digits.bytes.map(digit => digit == '1') }
+
+test "a reply's bits start at each byte's lowest, and its spare bits are 0" {
+  // This is the example in the Modbus specification.
+  expect read_bits_reply(1, bits_of("1011001111010110101")) == [1, 3, 0xCD, 0x6B, 0x05]
+  expect read_bits_reply(2, [true; 8]) == [2, 1, 0xFF]
+  expect read_bits_reply(2, [true; 9]) == [2, 2, 0xFF, 1]
+  expect read_bits_reply(2, [true; 2000]) == concat([[2, 250], [0xFF; 250]])
 }

@@ -1,7 +1,9 @@
 // What several modules' tests share.
+import ./bit_map { BitEntry, BitMap, OnPercent }
+import ./bit_points { BitPoint }
 import ./encoding { Encoding }
 import ./liquid { Liquid }
-import ./modbus { Area }
+import ./modbus { Area, BitArea }
 import ./plant { Heater, Inlet, Plant }
 import ./points { Point }
 import ./register_map { Entry, RegisterMap }
@@ -49,6 +51,33 @@ pub fn sample_map() -> RegisterMap {
   var map = RegisterMap(plant_holding(0))
   for (area, address, point, encoding) in rows {
     map.add(area, address, Entry { point, encoding }) catch problem { panic("{problem}") }
+  }
+
+  map
+}
+
+pub fn sample_bit_map() -> BitMap {
+  rows: List<(BitArea, u16, BitPoint, OnPercent)> = [
+    (:coils, 0, :control(:inlet(0)), 100),
+    (:coils, 1, :control(:inlet(1)), 50),
+    (:coils, 2, :control(:drain), 100),
+    (:coils, 3, :control(:stirrer), 100),
+    (:coils, 4, :control(:heater), 50),
+    (:coils, 5, :reset(:high_level), 100),
+    (:coils, 6, :reset(:dry_heater), 100),
+    (:coils, 7, :reset(:overheat), 100),
+    (:coils, 8, :trip(:high_level), 100),
+    (:coils, 65_535, :cause(:dry_heater), 100),
+    (:discrete, 0, :trip(:high_level), 100),
+    (:discrete, 1, :trip(:dry_heater), 100),
+    (:discrete, 2, :trip(:overheat), 100),
+    (:discrete, 3, :cause(:high_level), 100),
+    (:discrete, 4, :cause(:dry_heater), 100),
+    (:discrete, 5, :cause(:overheat), 100),
+  ]
+  var map = BitMap(plant_holding(0))
+  for (area, address, point, on) in rows {
+    map.add(area, address, BitEntry { point, on }) catch problem { panic("{problem}") }
   }
 
   map

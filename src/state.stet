@@ -2,6 +2,7 @@
 // the tank stays as it was and the other connections carry on.
 import shared_state { SharedState }
 import tasks
+import ./bit_map { BitMap }
 import ./device
 import ./register_map { RegisterMap }
 import ./tank { Tank }
@@ -9,16 +10,23 @@ import ./units { tick }
 
 pub shared port Shared = SharedState<State>
 
-pub type State { map: Frozen<RegisterMap>, tank: Tank, last_tick: MonotonicTime }
-  // The map was checked against this tank's plant, so it can show whatever the tank holds.
-  claim @map.is_for(@tank.plant)
+pub type State {
+  map: Frozen<RegisterMap>,
+  bit_map: Frozen<BitMap>,
+  tank: Tank,
+  last_tick: MonotonicTime,
+}
+  // The maps were checked against this tank's plant, so they can show whatever the tank holds.
+  claim @map.is_for(@tank.plant), @bit_map.is_for(@tank.plant)
 
-fn State.new(take map: RegisterMap, now: MonotonicTime) -> State {
-  State { tank: Tank(map.plant), map: Frozen.of(map), last_tick: now }
+fn State.new(take map: RegisterMap, take bit_map: BitMap, now: MonotonicTime) -> State {
+  require bit_map.is_for(map.plant)
+
+  State { tank: Tank(map.plant), map: Frozen.of(map), bit_map: Frozen.of(bit_map), last_tick: now }
 }
 
-pub fn new(take map: RegisterMap) -> SharedState<State> {
-  shared_state.new(State(map, Clock.monotonic()))
+pub fn new(take map: RegisterMap, take bit_map: BitMap) -> SharedState<State> {
+  shared_state.new(State(map, bit_map, Clock.monotonic()))
 }
 
 // Runs every tick that's due, so the tank does the same however often it's asked.
@@ -38,7 +46,7 @@ fn State.catch_up(edit self, now: MonotonicTime) {
 fn State.answer(edit self, body: [u8], now: MonotonicTime) -> List<u8> {
   require not body.is_empty()
   claim never panics
-  claim before device.answer(_, _, _) { State.catch_up called }
+  claim before device.answer(_, _, _, _) { State.catch_up called }
 
   // The tank has caught up with this very reading of the clock, and the reply is the device's.
   claim now - @last_tick < 100ms
@@ -46,7 +54,7 @@ fn State.answer(edit self, body: [u8], now: MonotonicTime) -> List<u8> {
   claim device.answer returned result
 
   @catch_up(now)
-  device.answer(@map, edit @tank, body)
+  device.answer(@map, @bit_map, edit @tank, body)
 }
 
 // The whole request is one change, so no tick and no other caller can come between its registers.
