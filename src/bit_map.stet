@@ -2,7 +2,7 @@
 import ./bit_points { BitPoint }
 import ./modbus { BitArea, BitReadCount, Exception }
 import ./plant { Plant }
-import ./tank { Tank }
+import ./tank { Command, Tank }
 import ./units { Percent }
 
 pub type OnPercent = Percent where it > 0
@@ -60,4 +60,35 @@ pub fn BitMap.read(self, tank: Tank, area: BitArea, start: u16, count: BitReadCo
   }
 
   bits
+}
+
+// Gathers all of a write's bits into one command.
+fn BitMap.command(self, tank: Tank, start: u16, bits: [Bool]) -> Command fails Exception {
+  require @is_for(tank.plant)
+
+  var command = Command {}
+  for offset, bit in bits {
+    entry = @entries.get((:coils, start + offset)) else fail Exception.illegal_address
+    match entry.point {
+      :control(control) =>
+        command.settings[control] = entry.setting(bit, tank.controls.get(control))
+      :reset(trip) => if bit { command.resets.add(trip) }
+      else => fail Exception.illegal_address
+    }
+  }
+
+  command
+}
+
+// A control that's already on keeps its setting, so writing back what was read changes nothing.
+fn BitEntry.setting(self, bit: Bool, current: Percent) -> Percent {
+  if not bit { 0 } else if current > 0 { current } else { @on }
+}
+
+// The tank obeys or refuses the write's command as a whole, just as it does one from registers.
+pub fn BitMap.write(self, edit tank: Tank, start: u16, bits: [Bool]) fails Exception {
+  require @is_for(tank.plant)
+
+  command = @command(tank, start, bits)
+  tank.obey(command) catch _ { fail Exception.device_failure }
 }

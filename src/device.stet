@@ -29,6 +29,7 @@ spec fn is_answer(map: RegisterMap, body: [u8], before: Tank, after: Tank, reply
       none => map.has_written(before, after, start, words) and body.size >= 5 and reply == body[..5]
     }
     :read_bits(_, _, _) => is_unchanged
+    :write_bits(_, _) => true
   }
 }
 
@@ -39,7 +40,7 @@ pub fn answer(map: RegisterMap, bit_map: BitMap, edit tank: Tank, body: [u8]) ->
   claim is_answer(map, body, old tank, tank, result)
 
   // The tank changes only if the request is a write and the reply acknowledges it.
-  claim identical(tank, old tank) or (body[0] is 6 | 16 and result == body[..5])
+  claim identical(tank, old tank) or (body[0] is 5 | 6 | 15 | 16 and result == body[..5])
 
   carry_out(map, bit_map, edit tank, body) catch exception {
     modbus.exception_reply(body[0], exception)
@@ -56,5 +57,9 @@ fn carry_out(map: RegisterMap, bit_map: BitMap, edit tank: Tank, body: [u8]) -> 
     }
     :read_bits(area, start, count) =>
       modbus.read_bits_reply(body[0], bit_map.read(tank, area, start, count))
+    :write_bits(start, bits) => {
+      bit_map.write(edit tank, start, bits)
+      modbus.write_reply(body)
+    }
   }
 }

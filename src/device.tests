@@ -7,7 +7,7 @@ test "any request gets its own function back, or an exception" (
   rest: List<u8>,
 ) {
   var tank = Tank(plant_holding(100))
-  for code in [function, 1, 2, 3, 4, 6, 16] {
+  for code in [function, 1, 2, 3, 4, 5, 6, 15, 16] {
     reply = answer(sample_map(), sample_bit_map(), edit tank, concat([[code, 0, address], rest]))
     expect reply[0] == code or (reply[0] == (code | 0x80) and reply.size == 2)
   }

@@ -7,6 +7,7 @@ import net
 import settings
 import tasks
 import server/listener
+import ./bit_map { BitMap }
 import ./map_file { MapFile }
 import ./register_map { RegisterMap }
 import ./state { Shared }
@@ -20,7 +21,7 @@ data Options is cli.Cli {
 
 // Only a request or the clock reaches the tank, and a command only comes from a whole write.
 claim never uses Shared except [state.answer, state.keep_time]
-claim never uses Tank.obey except [RegisterMap.write]
+claim never uses Tank.obey except [RegisterMap.write, BitMap.write]
 
 // The exit code is 2 for a bad option or map file, and 1 for any other failure.
 fn main() {

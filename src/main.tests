@@ -295,3 +295,53 @@ test "a map with neither list of bits still loads" with scenarios {
     expect ask("a", read_level) == [4, 2, 0, 0]
   })
 }
+
+test "coils work beside registers" with scenarios {
+  with_server(() => {
+    exchange("05 0001 FF00", "05 0001 FF00")
+    write("a", 0, [350])
+    exchange("01 0000 0008", "01 01 03")
+    exchange("0F 0000 0008 01 03", "0F 0000 0008")
+    expect read("a", holding, 0, 2) == [350, 500]
+    exchange("05 0000 0000", "05 0000 0000")
+    expect read("a", holding, 0, 2) == [0, 500]
+  })
+}
+
+test "odd requests for bits" with scenarios {
+  with_server(() => {
+    exchange("05 0009 1234", "85 03")
+    exchange("05 0009 FF00", "85 02")
+    exchange("01 0000 0009", "81 02")
+    exchange("02 0000 07D1", "82 03")
+    exchange("0F 0000 0008 02 00 00", "8F 03")
+    exchange("0F 0003 0001 01 FF", "0F 0003 0001")
+    exchange("01 0000 0008", "01 01 08")
+  })
+}
+
+test "a read-only coil refuses a write that covers it" with scenarios {
+  map = brine_map.replace(`"coils": [`, `"coils": [{"address": 8, "point": "trip.overheat"},`)
+  with_map(map, () => {
+    exchange("01 0008 0001", "01 01 00")
+    exchange("0F 0000 0009 02 01 00", "8F 02")
+    expect read("a", holding, 0, 1) == [0]
+  })
+}
+
+test "callers who write coils and registers at once never see a mixture" with scenarios {
+  with_server(() => {
+    seen = simulate(only: [], () => tasks.map_index(3, i => {
+      caller = "caller-{i}"
+      match i {
+        0 => expect ask(caller, hex("0F 0000 0004 01 05")) == hex("0F 0000 0004")
+        1 => expect ask(caller, hex("0F 0000 0004 01 0A")) == hex("0F 0000 0004")
+        else => write(caller, 0, [1, 1, 0, 0])
+      }
+
+      ask(caller, hex("01 0000 0004"))
+    }))
+
+    for reply in seen { expect reply is [1, 1, 0x05 | 0x0A | 0x03] }
+  })
+}

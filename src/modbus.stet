@@ -8,6 +8,7 @@ const max_body_size = 253
 const max_read_count = 125
 const max_write_count = 123
 const max_bit_read_count = 2000
+const max_bit_write_count = 1968
 
 // The two areas of registers, each numbered from 0. Callers can only read the input registers.
 pub type Area = holding | input
@@ -81,14 +82,17 @@ pub type Request =
   | read(area: Area, start: u16, count: ReadCount)
   | write(start: u16, words: List<u16>)
   | read_bits(area: BitArea, start: u16, count: BitReadCount)
+  | write_bits(start: u16, bits: List<Bool>)
 
-// Whether the body is a request for function 1, 2, 3, 4, 6 or 16, in the form that Modbus gives it.
+// Whether the body is a request for function 1 to 6, 15 or 16, in the form that Modbus gives it.
 spec fn is_well_formed(body: [u8]) -> Bool {
   count = word_at(body, 3)
   match body.first() {
     some(1 | 2) => body.size == 5 and 1 <= count <= 2000
     some(3 | 4) => body.size == 5 and 1 <= count <= 125
+    some(5) => body.size == 5 and word_at(body, 3) is 0xFF00 | 0
     some(6) => body.size == 5
+    some(15) => 1 <= count <= 1968 and body.size == 6 + (count + 7) / 8 and body[5] == body.size - 6
     some(16) => 1 <= count <= 123 and body.size == 6 + 2 * count and body[5] == 2 * count
     else => false
   }
@@ -99,7 +103,7 @@ pub fn parse_request(body: [u8]) -> Request fails Exception {
   claim terminates
   claim if is_well_formed(body) {
     succeeds
-  } else if body.first() is some(1 | 2 | 3 | 4 | 6 | 16) {
+  } else if body.first() is some(1..=6 | 15 | 16) {
     fails :illegal_value
   } else {
     fails :illegal_function
@@ -116,6 +120,7 @@ pub fn parse_request(body: [u8]) -> Request fails Exception {
       :read_bits(area, start, count) => body[0] == (if area is :coils { 1 } else { 2 })
         and start == word_at(body, 1)
         and count == word_at(body, 3)
+      :write_bits(start, _) => body[0] is 5 | 15 and start == word_at(body, 1)
     }
   }
 
@@ -124,7 +129,9 @@ pub fn parse_request(body: [u8]) -> Request fails Exception {
     some(2) => parse_read_bits(:discrete, body)
     some(3) => parse_read(:holding, body)
     some(4) => parse_read(:input, body)
+    some(5) => parse_write_one_bit(body)
     some(6) => parse_write_one(body)
+    some(15) => parse_write_many_bits(body)
     some(16) => parse_write_many(body)
     else => fail Exception.illegal_function
   }
@@ -155,7 +162,22 @@ fn parse_write_many(body: [u8]) -> Request? {
   :write(try body.be16(1), List.filled_by(count, i => body.be16(6 + 2 * i) else never))
 }
 
-// Both kinds of write echo their function, their address, and then their value or count.
+fn parse_write_one_bit(body: [u8]) -> Request? {
+  value = try body.be16(3)
+  if body.size != 5 or value is not 0xFF00 | 0 { return none }
+  :write_bits(try body.be16(1), [value == 0xFF00])
+}
+
+fn parse_write_many_bits(body: [u8]) -> Request? {
+  count = Int(try body.be16(3))
+  byte_count = try body.get(5)
+  if not (1 <= count <= max_bit_write_count) { return none }
+  if byte_count != count.ceil_div(8) or body.size != 6 + count.ceil_div(8) { return none }
+  bits = List.filled_by(count, i => ((body[6 + i / 8] >> (i % 8)) & 1) == 1)
+  :write_bits(try body.be16(1), bits)
+}
+
+// Every kind of write echoes its function, its address, and then its value or count.
 pub fn write_reply(request_body: [u8]) -> List<u8> {
   require request_body.size >= 5
 

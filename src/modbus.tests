@@ -58,3 +58,31 @@ test "a reply's bits start at each byte's lowest, and its spare bits are 0" {
   expect read_bits_reply(2, [true; 9]) == [2, 2, 0xFF, 1]
   expect read_bits_reply(2, [true; 2000]) == concat([[2, 250], [0xFF; 250]])
 }
+
+test "one coil is written by FF00 or 0000, and nothing else" {
+  expect parse_request([5, 0, 0xAC, 0xFF, 0]) == :write_bits(172, [true])
+  expect parse_request([5, 0, 0xAC, 0, 0]) == :write_bits(172, [false])
+  value = u16(each(1, 0x00FF, 0x0100, 0xFF01, 0xFFFF))
+  expect parse_request(concat([[5, 0, 0], value.be_bytes()])) fails :illegal_value
+  expect parse_request([5, 0, 0, 0xFF]) fails :illegal_value
+  expect parse_request([5, 0, 0, 0xFF, 0, 0]) fails :illegal_value
+}
+
+test "a write has 1 to 1,968 bits in just enough bytes, whose spare bits are ignored" {
+  last = u8(each(0x01, 0xFD))
+  expect parse_request([15, 0, 19, 0, 10, 2, 0xCD, last]) == :write_bits(19, bits_of("1011001110"))
+  expect parse_request(concat([[15, 0, 0, 0x07, 0xB0, 246], [0xFF; 246]]))
+    == :write_bits(0, List.filled(1968, true))
+
+  bad: List<List<u8>> = [
+    [15, 0, 0, 0, 1],
+    [15, 0, 0, 0, 0, 0],
+    [15, 0, 0, 0, 8, 2, 0, 0],
+    [15, 0, 0, 0, 8, 2, 0],
+    [15, 0, 0, 0, 8, 1, 0, 0],
+    [15, 0, 0, 0, 9, 1, 0],
+    [15, 0, 0, 0, 9, 2, 0],
+    concat([[15, 0, 0, 0x07, 0xB1, 247], [0; 247]]),
+  ]
+  for body in bad { expect parse_request(body) fails :illegal_value }
+}
