@@ -42,6 +42,8 @@
     {"address": 2, "point": "trip.overheat"},
     {"address": 3, "point": "cause.high_level"},
     {"address": 4, "point": "cause.dry_heater"},
-    {"address": 5, "point": "cause.overheat"}
+    {"address": 5, "point": "cause.overheat"},
+    {"address": 6, "point": "ready.heater"},
+    {"address": 7, "point": "ready.inlet.water"}
   ]
 }

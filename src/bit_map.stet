@@ -53,10 +53,11 @@ pub fn BitMap.read(self, tank: Tank, area: BitArea, start: u16, count: BitReadCo
     fails Exception {
   require @is_for(tank.plant)
 
-  var bits = List<Bool>()
+  // `ready.heater` takes as long as a tick, and any number of entries may show it.
+  var bits = List<Bool>(), known = Map<BitPoint, Bool>()
   for offset in 0..count {
     entry = @entries.get((area, start + offset)) else fail Exception.illegal_address
-    bits.push(entry.point.is_set(tank))
+    bits.push(known.get_or_insert_by(entry.point, () => entry.point.is_set(tank)))
   }
 
   bits

@@ -77,3 +77,17 @@ test "writing back what was read changes nothing, even with the heater about to 
     expect tank.trips.keys() == [:dry_heater]
   }
 }
+
+test "a heater that's about to be uncovered is ready only if it's at 100% already" {
+  power = each(Percent(50), 100)
+  var tank = Tank(plant_holding(100))
+  tank.obey(Command { settings: Map.of_pairs([(Control.heater, power)]) })
+  map = sample_bit_map()
+  expect map.read(tank, :discrete, 6, 1) == [true]
+  map.write(edit tank, 2, [true])
+  expect map.read(tank, :discrete, 6, 1) == [power == 100]
+
+  // Its coil turns nothing up, so that's accepted either way.
+  map.write(edit tank, 4, [true])
+  expect tank.controls.heater == power
+}

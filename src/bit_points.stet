@@ -4,12 +4,13 @@ import ./plant { Plant }
 import ./points { Point }
 import ./tank { Control, Tank, Trip }
 
-pub type BitPoint = control(Control) | reset(Trip) | trip(Trip) | cause(Trip)
+pub type BitPoint = control(Control) | reset(Trip) | trip(Trip) | cause(Trip) | ready(Control)
 
 pub fn BitPoint.named(name: Str, plant: Plant) -> BitPoint? {
   if name.strip_prefix("reset.") is some(rest) { return :reset(try Trip.from_name(rest)) }
   if name.strip_prefix("trip.") is some(rest) { return :trip(try Trip.from_name(rest)) }
   if name.strip_prefix("cause.") is some(rest) { return :cause(try Trip.from_name(rest)) }
+  if name.strip_prefix("ready.") is some(rest) { return :ready(try control_named(rest, plant)) }
   :control(try control_named(name, plant))
 }
 
@@ -18,7 +19,11 @@ fn control_named(name: Str, plant: Plant) -> Control? {
 }
 
 pub fn BitPoint.is_in(self, plant: Plant) -> Bool {
-  if self is :control(control) { Point.control(control).is_in(plant) } else { true }
+  if self is :control(control) | :ready(control) {
+    Point.control(control).is_in(plant)
+  } else {
+    true
+  }
 }
 
 pub fn BitPoint.is_writable(self) -> Bool { self is :control(_) | :reset(_) }
@@ -31,5 +36,6 @@ pub fn BitPoint.is_set(self, tank: Tank) -> Bool {
     :reset(_) => false  // So a caller who writes back a block that it has read resets nothing.
     :trip(trip) => tank.trips.has(trip)
     :cause(trip) => trip.has_cause(tank.plant, tank.liquid)
+    :ready(control) => tank.is_ready(control)
   }
 }

@@ -8,6 +8,8 @@ test "bit points are found by name" {
   expect BitPoint.named("reset.high_level", plant) == :reset(:high_level)
   expect BitPoint.named("trip.dry_heater", plant) == :trip(:dry_heater)
   expect BitPoint.named("cause.overheat", plant) == :cause(:overheat)
+  expect BitPoint.named("ready.inlet.water", plant) == :ready(:inlet(0))
+  expect BitPoint.named(each("ready.level", "ready.reset", "ready.ready.drain"), plant) is none
 
   unknown = each("trips", "reset", "reset.", "trip.heater", "overheat", "inlet.oil", "")
   expect BitPoint.named(unknown, plant) is none

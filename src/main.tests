@@ -149,6 +149,7 @@ test "a bad map file stops the start, and the log says why" with scenarios {
     (`"inlet.water"}`, `"inlet.water", "on": 0}`, "coil 0, inlet.water: "),
     (`"reset.high_level"`, `"reset.high_level", "on": 50`, "is only for a control's coil"),
     (`"reset.overheat"`, `"trips"`, "coil 7, trips: there's no such point"),
+    (`"point": "trips"`, `"point": "ready.heater"`, "input register 7, ready.heater: there's no"),
     (`"stirrer"}`, `"stirrer", "type": "uint16"}`, ":33: the name at column 40 isn't allowed"),
     (
       `7, "point": "reset.overheat"`,

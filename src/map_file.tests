@@ -81,8 +81,8 @@ test "`on` is a percent above 0, and only for a control's coil" {
   expect bit_problem_with(discrete: [bit(0, "drain", 100)]) == :on_is_unused
 }
 
-test "bits and registers don't share the points that hold trips" {
+test "bits and registers each have points that the other lacks" {
   expect bit_problem_with([bit(0, each("trips", "reset"))]) == :unknown_point
-  point = each("reset.overheat", "trip.overheat", "cause.overheat")
+  point = each("reset.overheat", "trip.overheat", "cause.overheat", "ready.heater")
   expect problem_with([row(0, point)]) == :unknown_point
 }

@@ -74,6 +74,8 @@ pub fn sample_bit_map() -> BitMap {
     (:discrete, 3, :cause(:high_level), 100),
     (:discrete, 4, :cause(:dry_heater), 100),
     (:discrete, 5, :cause(:overheat), 100),
+    (:discrete, 6, :ready(:heater), 100),
+    (:discrete, 7, :ready(:inlet(1)), 100),
   ]
   var map = BitMap(plant_holding(0))
   for (area, address, point, on) in rows {

@@ -184,6 +184,18 @@ pub fn Tank.obey(edit self, command: Command) fails Refusal {
   @controls = controls
 }
 
+// Whether `obey` would accept 100% for this control alone. That visits every inlet, and one read
+// can ask about them all, so this takes a short cut.
+pub fn Tank.is_ready(self, control: Control) -> Bool {
+  match control {
+    :inlet(_) => not @trips.has(:high_level)
+    :drain | :stirrer => true
+    :heater => not @trips.has(:dry_heater)
+      and not @trips.has(:overheat)
+      and (@controls.heater == 100 or not @would_uncover_heater(@controls))
+  }
+}
+
 // This looks one tick ahead, so that heat isn't accepted only to trip before it has done anything.
 fn Tank.would_uncover_heater(self, controls: Controls) -> Bool {
   claim result

@@ -329,3 +329,23 @@ test "rounding doesn't add up to a billionth in a minute, whatever the sizes" (
   expect F64(tank.probe.concentration).is_near(probe.concentration, 1e-9)
   expect F64(tank.probe.celsius).is_near(probe.celsius, 1e-9)
 }
+
+test "a control is ready just when 100% for it alone is accepted" {
+  var plant = plant_holding(each(Litres(0), 99.5, 100, 100.5, 101, 899.5, 900))
+  plant.start.celsius = each(Celsius(20), 79.99, 80)
+  var tank = Tank(plant)
+
+  // A setting that's refused just leaves another state to try.
+  tank.set([(:heater, each(Percent(0), 50, 100))]) catch _ {}
+  tank.set([(water, each(Percent(0), 100))]) catch _ {}
+  tank.set([(:drain, each(Percent(0), 100))])
+  for _ in 0..4 {
+    for control in [water, brine, :drain, :stirrer, :heater] {
+      var trial = copy tank, is_accepted = true
+      trial.set([(control, 100)]) catch _ { is_accepted = false }
+      expect tank.is_ready(control) == is_accepted
+    }
+
+    tank.tick()
+  }
+}
