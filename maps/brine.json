@@ -44,6 +44,8 @@
     {"address": 4, "point": "cause.dry_heater"},
     {"address": 5, "point": "cause.overheat"},
     {"address": 6, "point": "ready.heater"},
-    {"address": 7, "point": "ready.inlet.water"}
+    {"address": 7, "point": "ready.inlet.water"},
+    {"address": 8, "point": "level", "on_at": 80, "off_at": 75},
+    {"address": 9, "point": "level", "on_at": 20, "off_at": 25}
   ]
 }

@@ -3,17 +3,17 @@ import ./tank { Control, Controls, Trip }
 
 test "a read gives each bit's own point" {
   tank = Tank(plant_holding(900))
-  expect sample_bit_map().read(tank, :discrete, 0, 4) == [true, false, false, true]
-  expect sample_bit_map().read(tank, :coils, 7, 2) == [false, true]
+  expect sample_bit_map().read(tank, Set(), :discrete, 0, 4) == [true, false, false, true]
+  expect sample_bit_map().read(tank, Set(), :coils, 7, 2) == [false, true]
 }
 
 test "a read of bits has no gaps, and doesn't wrap around" {
   tank = Tank(plant_holding(0))
-  expect sample_bit_map().read(tank, :coils, 0, 9).size == 9
-  expect sample_bit_map().read(tank, :coils, 0, 10) fails :illegal_address
-  expect sample_bit_map().read(tank, :coils, 65_535, 1) == [true]
-  expect sample_bit_map().read(tank, :coils, 65_535, 2) fails :illegal_address
-  expect sample_bit_map().read(tank, :discrete, 65_535, 1) fails :illegal_address
+  expect sample_bit_map().read(tank, Set(), :coils, 0, 9).size == 9
+  expect sample_bit_map().read(tank, Set(), :coils, 0, 10) fails :illegal_address
+  expect sample_bit_map().read(tank, Set(), :coils, 65_535, 1) == [true]
+  expect sample_bit_map().read(tank, Set(), :coils, 65_535, 2) fails :illegal_address
+  expect sample_bit_map().read(tank, Set(), :discrete, 65_535, 1) fails :illegal_address
 }
 
 test "a bit can't name an inlet that the plant doesn't have" {
@@ -71,7 +71,7 @@ test "writing back what was read changes nothing, even with the heater about to 
   map = sample_bit_map()
   for _ in 0..2 {
     before = copy tank
-    map.write(edit tank, 0, map.read(before, :coils, 0, 8))
+    map.write(edit tank, 0, map.read(before, Set(), :coils, 0, 8))
     expect tank == before
     tank.tick()
     expect tank.trips.keys() == [:dry_heater]
@@ -83,9 +83,9 @@ test "a heater that's about to be uncovered is ready only if it's at 100% alread
   var tank = Tank(plant_holding(100))
   tank.obey(Command { settings: Map.of_pairs([(Control.heater, power)]) })
   map = sample_bit_map()
-  expect map.read(tank, :discrete, 6, 1) == [true]
+  expect map.read(tank, Set(), :discrete, 6, 1) == [true]
   map.write(edit tank, 2, [true])
-  expect map.read(tank, :discrete, 6, 1) == [power == 100]
+  expect map.read(tank, Set(), :discrete, 6, 1) == [power == 100]
 
   // Its coil turns nothing up, so that's accepted either way.
   map.write(edit tank, 4, [true])

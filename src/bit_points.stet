@@ -2,10 +2,18 @@
 // file.
 import ./plant { Plant }
 import ./points { Point }
+import ./switches { Switch }
 import ./tank { Control, Tank, Trip }
 
-pub type BitPoint = control(Control) | reset(Trip) | trip(Trip) | cause(Trip) | ready(Control)
+pub type BitPoint =
+  | control(Control)
+  | reset(Trip)
+  | trip(Trip)
+  | cause(Trip)
+  | ready(Control)
+  | switch(Switch)
 
+// This finds no switch, since that takes its marks as well as a name.
 pub fn BitPoint.named(name: Str, plant: Plant) -> BitPoint? {
   if name.strip_prefix("reset.") is some(rest) { return :reset(try Trip.from_name(rest)) }
   if name.strip_prefix("trip.") is some(rest) { return :trip(try Trip.from_name(rest)) }
@@ -28,7 +36,7 @@ pub fn BitPoint.is_in(self, plant: Plant) -> Bool {
 
 pub fn BitPoint.is_writable(self) -> Bool { self is :control(_) | :reset(_) }
 
-pub fn BitPoint.is_set(self, tank: Tank) -> Bool {
+pub fn BitPoint.is_set(self, tank: Tank, switches_on: Set<Switch>) -> Bool {
   require @is_in(tank.plant)
 
   match self {
@@ -37,5 +45,6 @@ pub fn BitPoint.is_set(self, tank: Tank) -> Bool {
     :trip(trip) => tank.trips.has(trip)
     :cause(trip) => trip.has_cause(tank.plant, tank.liquid)
     :ready(control) => tank.is_ready(control)
+    :switch(switch) => switches_on.has(switch)
   }
 }

@@ -17,9 +17,10 @@ test "bit points are found by name" {
 
 test "a control reads 1 when it's above 0, however little" {
   var tank = Tank(plant_holding(0))
-  expect not BitPoint.control(:drain).is_set(tank)
+  expect not BitPoint.control(:drain).is_set(tank, Set())
   tank.obey(Command { settings: Map.of_pairs([(Control.drain, 0.000_000_001)]) })
-  expect BitPoint.control(:drain).is_set(tank) and not BitPoint.control(:stirrer).is_set(tank)
+  expect BitPoint.control(:drain).is_set(tank, Set())
+    and not BitPoint.control(:stirrer).is_set(tank, Set())
 }
 
 test "a cause shows its mark, whether or not the trip is latched" {
@@ -30,19 +31,21 @@ test "a cause shows its mark, whether or not the trip is latched" {
     (Litres(900), false, true),
   )
   tank = Tank(plant_holding(litres))
-  expect BitPoint.cause(:dry_heater).is_set(tank) == is_dry
-  expect BitPoint.cause(:high_level).is_set(tank) == is_high
-  expect not BitPoint.trip(:dry_heater).is_set(tank)
+  expect BitPoint.cause(:dry_heater).is_set(tank, Set()) == is_dry
+  expect BitPoint.cause(:high_level).is_set(tank, Set()) == is_high
+  expect not BitPoint.trip(:dry_heater).is_set(tank, Set())
 }
 
 test "an overheat's cause goes by the liquid, and its trip outlasts it" {
   var plant = plant_holding(100)
   plant.start.celsius = 80
   var tank = Tank(plant)
-  expect BitPoint.cause(:overheat).is_set(tank) and BitPoint.trip(:overheat).is_set(tank)
+  expect BitPoint.cause(:overheat).is_set(tank, Set())
+    and BitPoint.trip(:overheat).is_set(tank, Set())
 
   tank.obey(Command { settings: Map.of_pairs([(Control.inlet(0), 100)]) })
   tank.tick()
-  expect not BitPoint.cause(:overheat).is_set(tank) and BitPoint.trip(:overheat).is_set(tank)
-  expect not BitPoint.reset(:overheat).is_set(tank)
+  expect not BitPoint.cause(:overheat).is_set(tank, Set())
+    and BitPoint.trip(:overheat).is_set(tank, Set())
+  expect not BitPoint.reset(:overheat).is_set(tank, Set())
 }

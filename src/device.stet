@@ -2,6 +2,7 @@
 import ./bit_map { BitMap }
 import ./modbus { Exception, is_exception }
 import ./register_map { RegisterMap }
+import ./switches { Switch }
 import ./tank { Tank }
 
 // Whether this is the reply that the request is owed, and the tank has changed just as it asks.
@@ -34,7 +35,13 @@ spec fn is_answer(map: RegisterMap, body: [u8], before: Tank, after: Tank, reply
 }
 
 // Takes a request's body, and returns the reply's.
-pub fn answer(map: RegisterMap, bit_map: BitMap, edit tank: Tank, body: [u8]) -> List<u8> {
+pub fn answer(
+  map: RegisterMap,
+  bit_map: BitMap,
+  edit tank: Tank,
+  switches_on: Set<Switch>,
+  body: [u8],
+) -> List<u8> {
   require not body.is_empty(), map.is_for(tank.plant), bit_map.is_for(tank.plant)
   claim never panics
   claim is_answer(map, body, old tank, tank, result)
@@ -42,13 +49,18 @@ pub fn answer(map: RegisterMap, bit_map: BitMap, edit tank: Tank, body: [u8]) ->
   // The tank changes only if the request is a write and the reply acknowledges it.
   claim identical(tank, old tank) or (body[0] is 5 | 6 | 15 | 16 and result == body[..5])
 
-  carry_out(map, bit_map, edit tank, body) catch exception {
+  carry_out(map, bit_map, edit tank, switches_on, body) catch exception {
     modbus.exception_reply(body[0], exception)
   }
 }
 
-fn carry_out(map: RegisterMap, bit_map: BitMap, edit tank: Tank, body: [u8]) -> List<u8>
-    fails Exception {
+fn carry_out(
+  map: RegisterMap,
+  bit_map: BitMap,
+  edit tank: Tank,
+  switches_on: Set<Switch>,
+  body: [u8],
+) -> List<u8> fails Exception {
   match modbus.parse_request(body) {
     :read(area, start, count) => modbus.read_reply(body[0], map.read(tank, area, start, count))
     :write(start, words) => {
@@ -56,7 +68,7 @@ fn carry_out(map: RegisterMap, bit_map: BitMap, edit tank: Tank, body: [u8]) -> 
       modbus.write_reply(body)
     }
     :read_bits(area, start, count) =>
-      modbus.read_bits_reply(body[0], bit_map.read(tank, area, start, count))
+      modbus.read_bits_reply(body[0], bit_map.read(tank, switches_on, area, start, count))
     :write_bits(start, bits) => {
       bit_map.write(edit tank, start, bits)
       modbus.write_reply(body)

@@ -8,7 +8,8 @@ test "any request gets its own function back, or an exception" (
 ) {
   var tank = Tank(plant_holding(100))
   for code in [function, 1, 2, 3, 4, 5, 6, 15, 16] {
-    reply = answer(sample_map(), sample_bit_map(), edit tank, concat([[code, 0, address], rest]))
+    reply =
+      answer(sample_map(), sample_bit_map(), edit tank, Set(), concat([[code, 0, address], rest]))
     expect reply[0] == code or (reply[0] == (code | 0x80) and reply.size == 2)
   }
 }
@@ -132,11 +133,11 @@ test "the registers agree with a plain model" (start: Start, steps: List<Step>) 
 
   for step in steps {
     expected: List<u8> = if model.accepts(step.write) { [16, 0, 0, 0, 6] } else { [0x90, 4] }
-    expect answer(map, bit_map, edit tank, step.write.request()) == expected
+    expect answer(map, bit_map, edit tank, Set(), step.write.request()) == expected
 
     // The stirrer's registers are apart from the rest, and no interlock holds it off.
     stir = concat([[16, 0xFF, 0xFE, 0, 2, 4], F32(step.stirrer).bits().be_bytes()])
-    expect answer(map, bit_map, edit tank, stir) == [16, 0xFF, 0xFE, 0, 2]
+    expect answer(map, bit_map, edit tank, Set(), stir) == [16, 0xFF, 0xFE, 0, 2]
     model.stirrer = F64(step.stirrer) / 100
 
     for _ in 0..step.ticks {
@@ -144,16 +145,16 @@ test "the registers agree with a plain model" (start: Start, steps: List<Step>) 
       model.tick()
     }
 
-    inputs = answer(map, bit_map, edit tank, [4, 0, 0, 0, 7])
+    inputs = answer(map, bit_map, edit tank, Set(), [4, 0, 0, 0, 7])
     expect F64(word(inputs, 0)) == model.litres * 10 and F64(pair(inputs, 1)) == model.litres * 1000
     expect F64(F32.from_bits(pair(inputs, 3))).is_near(model.probe_celsius, 1e-4)
     expect F64(word(inputs, 5)).is_near(model.probe_concentration, 0.5001)
     expect F64(word(inputs, 6)) == model.heater * 100
 
-    holding = answer(map, bit_map, edit tank, [3, 0, 0, 0, 7])
+    holding = answer(map, bit_map, edit tank, Set(), [3, 0, 0, 0, 7])
     expect F64(word(holding, 0)) == model.water * 100
       and F64(word(holding, 1)) == model.brine * 1000
-    expect answer(map, bit_map, edit tank, [3, 0xFF, 0xFE, 0, 2])[2..] == stir[6..]
+    expect answer(map, bit_map, edit tank, Set(), [3, 0xFF, 0xFE, 0, 2])[2..] == stir[6..]
     expect word(holding, 5) == 0 and word(holding, 6) == model.trips
   }
 }

@@ -149,6 +149,8 @@ test "a bad map file stops the start, and the log says why" with scenarios {
     (`"inlet.water"}`, `"inlet.water", "on": 0}`, "coil 0, inlet.water: "),
     (`"reset.high_level"`, `"reset.high_level", "on": 50`, "is only for a control's coil"),
     (`"reset.overheat"`, `"trips"`, "coil 7, trips: there's no such point"),
+    (`"off_at": 75`, `"off_at": 80`, "discrete input 8, level: `on_at` and `off_at` must be diff"),
+    (`"on_at": 80`, `"on_at": 101`, "discrete input 8, level: `on_at` and `off_at` must be within"),
     (`"point": "trips"`, `"point": "ready.heater"`, "input register 7, ready.heater: there's no"),
     (`"stirrer"}`, `"stirrer", "type": "uint16"}`, ":33: the name at column 40 isn't allowed"),
     (
@@ -344,5 +346,56 @@ test "callers who write coils and registers at once never see a mixture" with sc
     }))
 
     for reply in seen { expect reply is [1, 1, 0x05 | 0x0A | 0x03] }
+  })
+}
+
+fn with_litres(litres: Int, scenario: fn()) {
+  with_map(brine_map.replace(`"litres": 0`, "\"litres\": {litres}"), scenario)
+}
+
+test "an empty tank's lamps say that the heater will be refused" with scenarios {
+  with_server(() => {
+    exchange("02 0000 000A", "02 02 90 02")
+    exchange("05 0004 FF00", "85 04")
+    exchange("0F 0000 0005 01 19", "8F 04")
+    exchange("01 0000 0008", "01 01 00")
+  })
+}
+
+test "one write of coils resets a trip and restarts what it stopped" with scenarios {
+  with_litres(950, () => {
+    exchange("02 0000 000A", "02 02 49 01")
+    exchange("05 0005 FF00", "85 04")
+    exchange("05 0002 FF00", "05 0002 FF00")
+    wait(1s)
+    exchange("02 0000 000A", "02 02 41 01")
+    exchange("0F 0000 0006 01 21", "0F 0000 0006")
+    exchange("02 0000 000A", "02 02 C0 01")
+  })
+}
+
+test "a switch follows the level while nobody is watching" with scenarios {
+  with_litres(790, () => {
+    exchange("02 0008 0001", "02 01 00")
+    exchange("0F 0000 0003 01 01", "0F 0000 0003")
+    wait(2s)
+    exchange("0F 0000 0003 01 04", "0F 0000 0003")
+    wait(2s)
+    exchange("02 0008 0001", "02 01 01")
+    wait(3s)
+    exchange("02 0008 0001", "02 01 00")
+  })
+}
+
+test "coils meet the interlocks at the heater's edge" with scenarios {
+  with_litres(201, () => {
+    exchange("02 0000 000A", "02 02 C0 00")
+    exchange("0F 0002 0003 01 05", "8F 04")
+    expect read("a", holding, 2, 1) == [0]
+    exchange("05 0004 FF00", "05 0004 FF00")
+    exchange("05 0002 FF00", "05 0002 FF00")
+    wait(500ms)
+    exchange("01 0000 0008", "01 01 04")
+    exchange("02 0000 000A", "02 02 92 02")
   })
 }

@@ -5,8 +5,9 @@ import ./bit_points { BitPoint }
 import ./encoding { Encoding, Format, WordOrder }
 import ./modbus { Area, BitArea }
 import ./plant { Plant }
-import ./points { Point }
+import ./points { Point, Reading }
 import ./register_map { Entry, Problem, RegisterMap }
+import ./switches { Switch }
 import ./units { Amount }
 
 pub data Row {
@@ -20,7 +21,13 @@ pub data Row {
 
 Row is Json { format as "type" }
 
-pub data BitRow is Json { address: u16, point: Text, on: Amount? = none }
+pub data BitRow is Json {
+  address: u16,
+  point: Text,
+  on: Amount? = none,
+  on_at: Amount? = none,
+  off_at: Amount? = none,
+}
 
 pub data MapFile is Json {
   plant: Plant,
@@ -129,8 +136,24 @@ fn add_bit_rows(edit map: BitMap, area: BitArea, rows: [BitRow]) fails BadBitRow
 }
 
 fn BitRow.entry(self, area: BitArea, plant: Plant) -> BitEntry fails BitProblem {
-  point = BitPoint.named(@point, plant) else fail BitProblem.unknown_point
+  point = @bit_point(plant)
   on = @on else return BitEntry { point }
   if area is not :coils or point is not :control(_) { fail BitProblem.on_is_unused }
   BitEntry { point, on: OnPercent.of(on) else fail BitProblem.on_out_of_range }
+}
+
+fn BitRow.bit_point(self, plant: Plant) -> BitPoint fails BitProblem {
+  if Reading.from_name(@point) is some(reading) { return :switch(@switch(reading, plant)) }
+  point = BitPoint.named(@point, plant) else fail BitProblem.unknown_point
+  if @on_at is not none or @off_at is not none { fail BitProblem.mark_is_unused }
+  point
+}
+
+fn BitRow.switch(self, reading: Reading, plant: Plant) -> Switch fails BitProblem {
+  on_at = @on_at else fail BitProblem.mark_is_missing
+  off_at = @off_at else fail BitProblem.mark_is_missing
+  top = Point.reading(reading).top(plant)
+  if not (0 <= on_at <= top and 0 <= off_at <= top) { fail BitProblem.mark_out_of_range }
+  if on_at == off_at { fail BitProblem.marks_are_equal }
+  Switch { reading, on_at, off_at }
 }

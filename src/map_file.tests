@@ -86,3 +86,36 @@ test "bits and registers each have points that the other lacks" {
   point = each("reset.overheat", "trip.overheat", "cause.overheat", "ready.heater")
   expect problem_with([row(0, point)]) == :unknown_point
 }
+
+fn switch(address: u16, point: Str, on_at: Amount?, off_at: Amount?) -> BitRow {
+  BitRow { address, point, on_at, off_at }
+}
+
+test "a switch has two different marks, within its reading's range" {
+  (reading, top) = each(
+    ("level", Amount(100)),
+    ("volume", Amount(1000)),
+    ("temperature", Amount(100)),
+    ("concentration", Amount(100)),
+  )
+  past = each(top + 0.000_000_001, -0.000_000_001)
+  expect bit_problem_with([switch(0, reading, 0, top)], [switch(0, reading, top, 0)]) is none
+  expect bit_problem_with([switch(0, reading, past, 1)]) == :mark_out_of_range
+  expect bit_problem_with([switch(0, reading, 1, past)]) == :mark_out_of_range
+  expect bit_problem_with([switch(0, reading, 1, 1)]) == :marks_are_equal
+  expect bit_problem_with([switch(0, reading, 1, none)]) == :mark_is_missing
+  expect bit_problem_with([switch(0, reading, none, 1)]) == :mark_is_missing
+  expect bit_problem_with([BitRow { ..switch(0, reading, 1, 2), on: 100 }]) == :on_is_unused
+}
+
+test "only a reading has marks" {
+  point = each("drain", "reset.overheat", "trip.overheat", "cause.overheat", "ready.drain")
+  expect bit_problem_with([switch(0, point, 1, none)]) == :mark_is_unused
+  expect bit_problem_with([switch(0, point, none, 1)]) == :mark_is_unused
+}
+
+test "the two lists can have 1,000 switches between them, alike or not" {
+  rows = List.filled_by(501, i => switch(u16(i), "level", 80, 75))
+  expect bit_problem_with(rows[..500], rows[..500]) is none
+  expect bit_problem_with(rows[..500], rows) == :too_many_switches
+}

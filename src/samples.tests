@@ -7,6 +7,7 @@ import ./modbus { Area, BitArea }
 import ./plant { Heater, Inlet, Plant }
 import ./points { Point }
 import ./register_map { Entry, RegisterMap }
+import ./switches { Switch }
 import ./units { Litres }
 
 // Each valve passes a litre a tick when it's fully open, and the heater warms 100 litres by a
@@ -76,6 +77,8 @@ pub fn sample_bit_map() -> BitMap {
     (:discrete, 5, :cause(:overheat), 100),
     (:discrete, 6, :ready(:heater), 100),
     (:discrete, 7, :ready(:inlet(1)), 100),
+    (:discrete, 8, :switch(Switch { reading: :volume, on_at: 110, off_at: 50 }), 100),
+    (:discrete, 9, :switch(Switch { reading: :level, on_at: 0.1, off_at: 15 }), 100),
   ]
   var map = BitMap(plant_holding(0))
   for (area, address, point, on) in rows {

@@ -5,6 +5,7 @@ import tasks
 import ./bit_map { BitMap }
 import ./device
 import ./register_map { RegisterMap }
+import ./switches { Switch }
 import ./tank { Tank }
 import ./units { tick }
 
@@ -14,6 +15,7 @@ pub type State {
   map: Frozen<RegisterMap>,
   bit_map: Frozen<BitMap>,
   tank: Tank,
+  switches_on: Set<Switch>,
   last_tick: MonotonicTime,
 }
   // The maps were checked against this tank's plant, so they can show whatever the tank holds.
@@ -22,14 +24,17 @@ pub type State {
 fn State.new(take map: RegisterMap, take bit_map: BitMap, now: MonotonicTime) -> State {
   require bit_map.is_for(map.plant)
 
-  State { tank: Tank(map.plant), map: Frozen.of(map), bit_map: Frozen.of(bit_map), last_tick: now }
+  tank = Tank(map.plant)
+  var switches_on = Set<Switch>()
+  switches.judge(bit_map.switches, tank, edit switches_on)
+  State { tank, switches_on, map: Frozen.of(map), bit_map: Frozen.of(bit_map), last_tick: now }
 }
 
 pub fn new(take map: RegisterMap, take bit_map: BitMap) -> SharedState<State> {
   shared_state.new(State(map, bit_map, Clock.monotonic()))
 }
 
-// Runs every tick that's due, so the tank does the same however often it's asked.
+// Runs every tick that's due, so the tank and its switches do the same however often they're asked.
 fn State.catch_up(edit self, now: MonotonicTime) {
   claim now - @last_tick < 100ms
   claim @last_tick == old @last_tick or @last_tick <= now
@@ -39,6 +44,7 @@ fn State.catch_up(edit self, now: MonotonicTime) {
 
   while now - @last_tick >= tick {
     @tank.tick()
+    switches.judge(@bit_map.switches, @tank, edit @switches_on)
     @last_tick += tick
   }
 }
@@ -46,7 +52,7 @@ fn State.catch_up(edit self, now: MonotonicTime) {
 fn State.answer(edit self, body: [u8], now: MonotonicTime) -> List<u8> {
   require not body.is_empty()
   claim never panics
-  claim before device.answer(_, _, _, _) { State.catch_up called }
+  claim before device.answer(_, _, _, _, _) { State.catch_up called }
 
   // The tank has caught up with this very reading of the clock, and the reply is the device's.
   claim now - @last_tick < 100ms
@@ -54,7 +60,7 @@ fn State.answer(edit self, body: [u8], now: MonotonicTime) -> List<u8> {
   claim device.answer returned result
 
   @catch_up(now)
-  device.answer(@map, @bit_map, edit @tank, body)
+  device.answer(@map, @bit_map, edit @tank, @switches_on, body)
 }
 
 // The whole request is one change, so no tick and no other caller can come between its registers.

@@ -37,3 +37,34 @@ test "the tank keeps within a second of the clock when nobody asks"
     }
   }, keep_time)
 }
+
+// The water runs to a peak, and then the drain takes the tank back between the switch's marks.
+test "a switch shows the same however often it's read" (gaps_ms: List<u8>) {
+  (peak_litres, shown) = each((109, u8(0)), (110, u8(1)))
+  start = Clock.monotonic()
+  var often = State(sample_map(), sample_bit_map(), start)
+  _ = often.answer([5, 0, 0, 0xFF, 0], start)
+  var once = copy often, now = start
+  for (request, ticks) in [
+    ([u8(15), 0, 0, 0, 3, 1, 4], peak_litres),
+    ([15, 0, 0, 0, 3, 1, 0], 30),
+  ] {
+    end = now + 100ms * ticks
+    for gap in gaps_ms {
+      now = min(now + Duration.from_ms(gap), end)
+      _ = often.answer([2, 0, 8, 0, 2], now)
+    }
+
+    now = end
+    expect often.answer(request, now) == once.answer(request, now)
+  }
+
+  expect often == once
+  expect once.answer([2, 0, 8, 0, 1], now) == [2, 1, shown]
+}
+
+test "a switch is judged at the start, before any tick" {
+  start = Clock.monotonic()
+  var state = State(sample_map(), sample_bit_map(), start)
+  expect state.answer([2, 0, 8, 0, 2], start) == [2, 1, 0b10]
+}
