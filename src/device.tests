@@ -25,7 +25,10 @@ type TripBits = u16 where it <= 7
 data Write { water: Opening, brine: Opening, drain: Opening, heater: Opening, reset: TripBits }
 type Speed = u8 where it <= 100
 
-data Step { write: Write, ticks: u8, stirrer: Speed }
+// A write of `count` coils from `start`, cut short at the last of the eight that can be written.
+data Press { start: Int where 0 <= it <= 7, count: Int where 1 <= it <= 8, bits: u8 }
+
+data Step { write: Write, stirrer: Speed, presses: List<Press>, ticks: u8 }
 
 // The sample plant, written from README.md and NOTES.md alone. Its litres are halves, which floats
 // hold exactly.
@@ -41,6 +44,8 @@ data Model {
   heater: F64 = 0,
   stirrer: F64 = 0,
   trips: u16 = 0,
+  is_high: Bool = false,
+  is_low: Bool = false,
 }
 
 fn share(opening: Opening) -> F64 { F64(opening.percent) / 100 }
@@ -58,6 +63,81 @@ fn Model.accepts(edit self, write: Write) -> Bool {
   if heater > @heater and (@litres < 100 or @litres + water + brine - drain < 100) { return false }
   self = Model { ..self, water, brine, drain, heater, trips: left }
   true
+}
+
+fn opening(share: F64) -> Opening {
+  if share == 0 { :shut } else if share == 1 { :full } else { :half }
+}
+
+// The write that would leave everything as it is.
+fn Model.as_it_is(self) -> Write {
+  Write {
+    water: opening(@water),
+    brine: opening(@brine),
+    drain: opening(@drain),
+    heater: opening(@heater),
+    reset: 0,
+  }
+}
+
+fn Press.covered(self) -> u8 { u8(min(@count, 8 - @start)) }
+
+fn Model.accepts_press(edit self, press: Press) -> Bool {
+  var write = @as_it_is(), stirrer = @stirrer
+  for i in 0..press.covered() {
+    is_one = ((press.bits >> i) & 1) == 1
+    match (press.start + i, is_one) {
+      (0, false) => write.water = :shut
+      (1, false) => write.brine = :shut
+      (2, false) => write.drain = :shut
+      (3, false) => stirrer = 0
+      (4, false) => write.heater = :shut
+      (0, true) if @water == 0 => write.water = :full
+      (1, true) if @brine == 0 => write.brine = :half
+      (2, true) if @drain == 0 => write.drain = :full
+      (3, true) if @stirrer == 0 => stirrer = 1
+      (4, true) if @heater == 0 => write.heater = :half
+      (5, true) => write.reset |= 1
+      (6, true) => write.reset |= 2
+      (7, true) => write.reset |= 4
+      else => {}
+    }
+  }
+
+  if not @accepts(write) { return false }
+  @stirrer = stirrer
+  true
+}
+
+fn Model.would_accept(self, write: Write) -> Bool {
+  var trial = self
+  trial.accepts(write)
+}
+
+fn Model.judge_switches(edit self) {
+  if @litres >= 110 { @is_high = true }
+  if @litres <= 50 { @is_high = false }
+  if @litres <= 1 { @is_low = true }
+  if @litres >= 150 { @is_low = false }
+}
+
+fn Model.coils(self) -> List<Bool> {
+  [@water > 0, @brine > 0, @drain > 0, @stirrer > 0, @heater > 0, false, false, false]
+}
+
+fn Model.discrete_inputs(self) -> List<Bool> {
+  [
+    (@trips & 1) != 0,
+    (@trips & 2) != 0,
+    (@trips & 4) != 0,
+    @litres >= 900,
+    @litres < 100,
+    @celsius >= 80,
+    @would_accept(Write { ..@as_it_is(), heater: :full }),
+    @would_accept(Write { ..@as_it_is(), brine: :full }),
+    @is_high,
+    @is_low,
+  ]
 }
 
 fn Model.tick(edit self) {
@@ -89,6 +169,7 @@ fn Model.tick(edit self) {
   per_second = (1 - @stirrer) / 60 + @stirrer / 3
   @probe_celsius += (@celsius - @probe_celsius) * 0.1 * per_second
   @probe_concentration += (@concentration - @probe_concentration) * 0.1 * per_second
+  @judge_switches()
 }
 
 fn Write.request(self) -> List<u8> {
@@ -111,6 +192,10 @@ fn Write.request(self) -> List<u8> {
 fn word(reply: [u8], index: Int) -> u16 { reply.be16(2 + 2 * index) else panic("a short reply") }
 fn pair(reply: [u8], index: Int) -> u32 { reply.be32(2 + 2 * index) else panic("a short reply") }
 
+fn bits(reply: [u8], count: Size) -> List<Bool> {
+  List.filled_by(count, i => ((reply[2 + i / 8] >> (i % 8)) & 1) == 1)
+}
+
 // Each start is near one of the marks.
 table Start | litres: Int | celsius: Int {
   empty     | 0           | 20
@@ -119,7 +204,7 @@ table Start | litres: Int | celsius: Int {
   high      | 899         | 20
 }
 
-test "the registers agree with a plain model" (start: Start, steps: List<Step>) {
+test "the registers and bits agree with a plain model" (start: Start, steps: List<Step>) {
   map = sample_map()
   bit_map = sample_bit_map()
   var plant = plant_holding(Amount(1) * start.litres)
@@ -131,30 +216,48 @@ test "the registers agree with a plain model" (start: Start, steps: List<Step>) 
     probe_celsius: F64(start.celsius),
   }
 
+  var on = Set<Switch>()
+  switches.judge(bit_map.switches, tank, edit on)
+  model.judge_switches()
+
   for step in steps {
     expected: List<u8> = if model.accepts(step.write) { [16, 0, 0, 0, 6] } else { [0x90, 4] }
-    expect answer(map, bit_map, edit tank, Set(), step.write.request()) == expected
+    expect answer(map, bit_map, edit tank, on, step.write.request()) == expected
 
     // The stirrer's registers are apart from the rest, and no interlock holds it off.
     stir = concat([[16, 0xFF, 0xFE, 0, 2, 4], F32(step.stirrer).bits().be_bytes()])
-    expect answer(map, bit_map, edit tank, Set(), stir) == [16, 0xFF, 0xFE, 0, 2]
+    expect answer(map, bit_map, edit tank, on, stir) == [16, 0xFF, 0xFE, 0, 2]
     model.stirrer = F64(step.stirrer) / 100
 
+    for press in step.presses {
+      request: List<u8> = [15, 0, u8(press.start), 0, press.covered(), 1, press.bits]
+      reply: List<u8> = if model.accepts_press(press) { request[..5] } else { [0x8F, 4] }
+      expect answer(map, bit_map, edit tank, on, request) == reply
+    }
+
+    expect bits(answer(map, bit_map, edit tank, on, [2, 0, 0, 0, 10]), 10)
+      == model.discrete_inputs()
     for _ in 0..step.ticks {
       tank.tick()
+      switches.judge(bit_map.switches, tank, edit on)
       model.tick()
     }
 
-    inputs = answer(map, bit_map, edit tank, Set(), [4, 0, 0, 0, 7])
+    expect bits(answer(map, bit_map, edit tank, on, [1, 0, 0, 0, 8]), 8) == model.coils()
+    expect bits(answer(map, bit_map, edit tank, on, [2, 0, 0, 0, 10]), 10)
+      == model.discrete_inputs()
+
+    inputs = answer(map, bit_map, edit tank, on, [4, 0, 0, 0, 7])
     expect F64(word(inputs, 0)) == model.litres * 10 and F64(pair(inputs, 1)) == model.litres * 1000
     expect F64(F32.from_bits(pair(inputs, 3))).is_near(model.probe_celsius, 1e-4)
     expect F64(word(inputs, 5)).is_near(model.probe_concentration, 0.5001)
     expect F64(word(inputs, 6)) == model.heater * 100
 
-    holding = answer(map, bit_map, edit tank, Set(), [3, 0, 0, 0, 7])
+    holding = answer(map, bit_map, edit tank, on, [3, 0, 0, 0, 7])
     expect F64(word(holding, 0)) == model.water * 100
       and F64(word(holding, 1)) == model.brine * 1000
-    expect answer(map, bit_map, edit tank, Set(), [3, 0xFF, 0xFE, 0, 2])[2..] == stir[6..]
+    expect answer(map, bit_map, edit tank, on, [3, 0xFF, 0xFE, 0, 2])[2..]
+      == F32(model.stirrer * 100).bits().be_bytes()
     expect word(holding, 5) == 0 and word(holding, 6) == model.trips
   }
 }

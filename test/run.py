@@ -1,7 +1,8 @@
 #!/usr/bin/env python3
 """Runs the built server over real sockets, with a Modbus client that shares none of its code.
 
-The map is the largest there can be: 1,000 inlets, and all 65,536 registers of both areas.
+The map is the largest there can be: 1,000 inlets, 1,000 switches, and all 65,536 addresses of
+each of the four areas.
 """
 import json
 import os
@@ -13,11 +14,17 @@ from concurrent.futures import ThreadPoolExecutor
 
 PORT = int(os.environ["PORT"])
 INLETS = 1000
+SWITCHES = 1000
 
 
 def largest_map():
     inlets = [{"name": f"i{n}", "flow": 60, "celsius": 30, "concentration": 10} for n in range(INLETS)]
     points = [f"inlet.i{n}" for n in range(INLETS)] + ["level"] * (65536 - INLETS)
+    buttons = [{"point": f"inlet.i{n}", "on": 50} for n in range(INLETS)] + [{"point": "reset.overheat"}]
+    coils = buttons + [{"point": "cause.dry_heater"}] * (65536 - len(buttons))
+    discrete = [{"point": "volume", "on_at": 1000 + 10 * n, "off_at": n} for n in range(SWITCHES)]
+    discrete += [{"point": f"ready.inlet.i{n}"} for n in range(INLETS)]
+    discrete += [{"point": "ready.heater"}] * (65536 - len(discrete))
     return {
         "plant": {
             "capacity_litres": 1_000_000,
@@ -36,6 +43,8 @@ def largest_map():
              "word_order": "low_first" if address % 4 else "high_first"}
             for address in range(0, 65536, 2)
         ],
+        "coils": [{"address": address, **entry} for address, entry in enumerate(coils)],
+        "discrete": [{"address": address, **entry} for address, entry in enumerate(discrete)],
     }
 
 
@@ -59,6 +68,17 @@ class Client:
     def write(self, start, words):
         return self.ask(struct.pack(f">BHHB{len(words)}H", 16, start, len(words), 2 * len(words), *words))
 
+    def read_bits(self, function, start, count):
+        reply = self.ask(struct.pack(">BHH", function, start, count))
+        assert reply[:2] == bytes([function, (count + 7) // 8]) and len(reply) == 2 + reply[1], reply
+        number = int.from_bytes(reply[2:], "little")
+        assert number >> count == 0, reply
+        return [number >> place & 1 for place in range(count)]
+
+    def write_bits(self, start, bits):
+        data = sum(bit << place for place, bit in enumerate(bits)).to_bytes((len(bits) + 7) // 8, "little")
+        return self.ask(struct.pack(">BHHB", 15, start, len(bits), len(data)) + data)
+
     def millilitres(self):
         """Reads 62 copies of the volume, in both word orders, which all have to agree."""
         words = self.read(4, 65536 - 128, 124)
@@ -74,6 +94,26 @@ def race(number):
         words = client.read(3, 0, 123)
         assert len(set(words)) == 1 and words[0] > 0, words
         client.millilitres()
+
+
+def race_coils(number):
+    """Each caller opens every other inlet, and shuts the rest."""
+    client = Client(number)
+    for _ in range(5):
+        bits = [(number + n) % 2 for n in range(INLETS)] + [1]
+        assert client.write_bits(0, bits) == struct.pack(">BHH", 15, 0, INLETS + 1)
+        assert client.write_bits(0, [1] * 1968) == bytes([0x8F, 2])
+        assert client.read_bits(1, 0, 2000)[:INLETS] in ([0, 1] * 500, [1, 0] * 500)
+        assert len(set(client.read_bits(2, 65536 - 2000, 2000))) == 1
+
+
+def check_switches(client):
+    """The tank has only filled, so a switch is on just if the volume has reached its mark."""
+    assert client.write_bits(0, [0] * INLETS)[0] == 15
+    litres = client.millilitres() / 1000
+    expected = [int(litres >= 1000 + 10 * n) for n in range(SWITCHES)]
+    assert expected[0] and client.read_bits(2, 0, 2000) == expected + [1] * INLETS, litres
+    assert client.read_bits(2, 2000, 2000) == [1] * 2000
 
 
 def check_real_time(client):
@@ -98,6 +138,9 @@ try:
     assert server.stdout.readline().startswith(b"listening on ")
     for start in range(0, 65536, 125):
         assert not any(Client().read(3, start, min(125, 65536 - start)))
+    for start in range(2000, 65536, 2000):
+        assert all(Client().read_bits(1, start, min(2000, 65536 - start)))
+        assert not any(Client().read_bits(2, start, min(2000, 65536 - start)))
 
     # The listener turns away what begins as TLS, STUN or HTTP, and these ids look like those.
     for transaction in [0x1603, 0x0001, 0x4745, 0x504F]:
@@ -105,7 +148,9 @@ try:
 
     with ThreadPoolExecutor(100) as pool:
         list(pool.map(race, range(100)))
+        list(pool.map(race_coils, range(100)))
     check_real_time(Client())
+    check_switches(Client())
 
     server.terminate()
     assert server.wait(10) == 0
