@@ -1,9 +1,11 @@
 // Ties the addresses of coils and discrete inputs to points, and reads and writes runs of them.
+part bit_map/reads, bit_map/writes
+
 import ./bit_points { BitPoint }
 import ./modbus { BitArea, BitReadCount, Exception }
 import ./plant { Plant }
 import ./switches { Switch }
-import ./tank { Command, Tank }
+import ./tank { Command, Control, Tank, Trip }
 import ./units { Percent }
 
 // Every tick visits every switch.
@@ -39,6 +41,17 @@ pub type BitMap {
   // The coil of each point that can be written.
   written_at: Map<BitPoint, Int>,
 }
+  claim every _, entry in @entries { entry.point.is_in(@plant) }
+
+  // A point is written by one coil. One write could otherwise give it two values, and then
+  // couldn't take effect completely.
+  claim every (area, address), entry in @entries {
+    if area is :coils and entry.point.is_writable() { @written_at.get(entry.point) == address }
+  }
+
+  claim every point, address in @written_at {
+    @entries.get((:coils, address)) is some(entry) and entry.point == point
+  }
 
 pub fn BitMap.new(take plant: Plant) -> BitMap {
   BitMap { plant: Frozen.of(plant), entries: Map(), switches: [], written_at: Map() }
@@ -64,56 +77,3 @@ pub fn BitMap.add(edit self, area: BitArea, address: u16, entry: BitEntry) fails
 
 // Whether the plant has the points that the entries were checked against.
 pub fn BitMap.is_for(self, plant: Plant) -> Bool { @plant.inlets.size == plant.inlets.size }
-
-// Every bit comes from the one tank and switches that are passed in, which can't change during the
-// call.
-pub fn BitMap.read(
-  self,
-  tank: Tank,
-  switches_on: Set<Switch>,
-  area: BitArea,
-  start: u16,
-  count: BitReadCount,
-) -> List<Bool> fails Exception {
-  require @is_for(tank.plant)
-
-  // `ready.heater` takes as long as a tick, and any number of entries may show it.
-  var bits = List<Bool>(), known = Map<BitPoint, Bool>()
-  for offset in 0..count {
-    entry = @entries.get((area, start + offset)) else fail Exception.illegal_address
-    bits.push(known.get_or_insert_by(entry.point, () => entry.point.is_set(tank, switches_on)))
-  }
-
-  bits
-}
-
-// Gathers all of a write's bits into one command.
-fn BitMap.command(self, tank: Tank, start: u16, bits: [Bool]) -> Command fails Exception {
-  require @is_for(tank.plant)
-
-  var command = Command {}
-  for offset, bit in bits {
-    entry = @entries.get((:coils, start + offset)) else fail Exception.illegal_address
-    match entry.point {
-      :control(control) =>
-        command.settings[control] = entry.setting(bit, tank.controls.get(control))
-      :reset(trip) => if bit { command.resets.add(trip) }
-      else => fail Exception.illegal_address
-    }
-  }
-
-  command
-}
-
-// A control that's already on keeps its setting, so writing back what was read changes nothing.
-fn BitEntry.setting(self, bit: Bool, current: Percent) -> Percent {
-  if not bit { 0 } else if current > 0 { current } else { @on }
-}
-
-// The tank obeys or refuses the write's command as a whole, just as it does one from registers.
-pub fn BitMap.write(self, edit tank: Tank, start: u16, bits: [Bool]) fails Exception {
-  require @is_for(tank.plant)
-
-  command = @command(tank, start, bits)
-  tank.obey(command) catch _ { fail Exception.device_failure }
-}

@@ -34,10 +34,30 @@ pub fn BitPoint.is_in(self, plant: Plant) -> Bool {
   }
 }
 
-pub fn BitPoint.is_writable(self) -> Bool { self is :control(_) | :reset(_) }
+pub fn BitPoint.is_writable(self) -> Bool {
+  claim result == (self is not :trip(_) | :cause(_) | :ready(_) | :switch(_))
+
+  self is :control(_) | :reset(_)
+}
+
+// Whether the point reads 1, by README.md's table of bits.
+pub spec fn BitPoint.reads_one(self, tank: Tank, switches_on: Set<Switch>) -> Bool {
+  match self {
+    :control(control) => tank.controls.has(control) and tank.controls.get(control) != 0
+    :reset(_) => false
+    :trip(trip) => tank.trips.has(trip)
+    :cause(:high_level) => tank.liquid.litres >= tank.plant.high_level_litres
+    :cause(:dry_heater) => tank.liquid.litres < tank.plant.heater.covered_litres
+    :cause(:overheat) => tank.liquid.celsius >= tank.plant.heater.trip_celsius
+    :ready(control) => tank.controls.has(control) and tank.is_ready(control)
+    :switch(switch) => switches_on.has(switch)
+  }
+}
 
 pub fn BitPoint.is_set(self, tank: Tank, switches_on: Set<Switch>) -> Bool {
   require @is_in(tank.plant)
+  claim never panics
+  claim result == @reads_one(tank, switches_on)
 
   match self {
     :control(control) => tank.controls.get(control) > 0

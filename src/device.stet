@@ -6,7 +6,15 @@ import ./switches { Switch }
 import ./tank { Tank }
 
 // Whether this is the reply that the request is owed, and the tank has changed just as it asks.
-spec fn is_answer(map: RegisterMap, body: [u8], before: Tank, after: Tank, reply: [u8]) -> Bool {
+spec fn is_answer(
+  map: RegisterMap,
+  bit_map: BitMap,
+  switches_on: Set<Switch>,
+  body: [u8],
+  before: Tank,
+  after: Tank,
+  reply: [u8],
+) -> Bool {
   function = body.first() else return false
   is_unchanged = identical(after, before)
   request = modbus.parse_request(body) catch exception {
@@ -29,8 +37,20 @@ spec fn is_answer(map: RegisterMap, body: [u8], before: Tank, after: Tank, reply
       some(exception) => is_unchanged and is_exception(reply, function, exception)
       none => map.has_written(before, after, start, words) and body.size >= 5 and reply == body[..5]
     }
-    :read_bits(_, _, _) => is_unchanged
-    :write_bits(_, _) => true
+    :read_bits(area, start, count) => if bit_map.has_run(area, start, count) {
+      is_unchanged and any bits: List<Bool> {
+        bits.size == count
+          and modbus.is_bits_reply(reply, function, bits)
+          and bit_map.shows(before, switches_on, area, start, bits)
+      }
+    } else {
+      is_unchanged and is_exception(reply, function, :illegal_address)
+    }
+    :write_bits(start, bits) => match bit_map.refusal(before, start, bits) {
+      some(exception) => is_unchanged and is_exception(reply, function, exception)
+      none =>
+        bit_map.has_written(before, after, start, bits) and body.size >= 5 and reply == body[..5]
+    }
   }
 }
 
@@ -44,7 +64,7 @@ pub fn answer(
 ) -> List<u8> {
   require not body.is_empty(), map.is_for(tank.plant), bit_map.is_for(tank.plant)
   claim never panics
-  claim is_answer(map, body, old tank, tank, result)
+  claim is_answer(map, bit_map, switches_on, body, old tank, tank, result)
 
   // The tank changes only if the request is a write and the reply acknowledges it.
   claim identical(tank, old tank) or (body[0] is 5 | 6 | 15 | 16 and result == body[..5])

@@ -39,6 +39,13 @@ pub spec fn ends_in_words(bytes: [u8], at: Int, words: [u16]) -> Bool {
     and every i, word in words { word == word_at(bytes, at + 2 * i) }
 }
 
+// One of the bits that are packed from `at` on, eight to a byte and lowest first.
+pub spec fn bit_at(bytes: [u8], at: Int, index: Int) -> Bool {
+  has_bit(bytes.get(at + index / 8) else 0, index.floor_mod(8))
+}
+
+spec fn has_bit(byte: u8, place: Int) -> Bool { 0 <= place < 8 and ((byte >> place) & 1) == 1 }
+
 // Returns none if the bytes aren't Modbus, and then there's no telling where the next frame starts.
 pub fn parse_header(bytes: [u8]) -> Header? {
   claim never panics
@@ -120,7 +127,14 @@ pub fn parse_request(body: [u8]) -> Request fails Exception {
       :read_bits(area, start, count) => body[0] == (if area is :coils { 1 } else { 2 })
         and start == word_at(body, 1)
         and count == word_at(body, 3)
-      :write_bits(start, _) => body[0] is 5 | 15 and start == word_at(body, 1)
+      :write_bits(start, bits) => start == word_at(body, 1)
+        and if body[0] == 5 {
+          bits.size == 1 and bits[0] == (word_at(body, 3) == 0xFF00)
+        } else {
+          body[0] == 15
+            and bits.size == word_at(body, 3)
+            and every i, bit in bits { bit == bit_at(body, 6, i) }
+        }
     }
   }
 
@@ -193,15 +207,28 @@ pub fn read_reply(function: u8, words: [u16]) -> List<u8> {
   body
 }
 
-// Each byte holds eight bits, from its lowest up.
+// Whether the reply has just these bits, and 0 in the spare ones of its last byte.
+pub spec fn is_bits_reply(reply: [u8], function: u8, bits: [Bool]) -> Bool {
+  byte_count = (bits.size + 7) / 8
+  reply.size == 2 + byte_count
+    and reply[0] == function
+    and reply[1] == byte_count
+    and every i in 0..8 * byte_count { bit_at(reply, 2, i) == (i < bits.size and bits[i]) }
+}
+
 pub fn read_bits_reply(function: u8, bits: [Bool]) -> List<u8> {
   require bits.size <= max_bit_read_count
+  claim is_bits_reply(result, function, bits)
 
   byte_count = bits.size.ceil_div(8)
   concat([[function, u8(byte_count)], List.filled_by(byte_count, i => pack_byte(bits, 8 * i))])
 }
 
 fn pack_byte(bits: [Bool], first: Size) -> u8 {
+  claim every place in 0..8 {
+    has_bit(result, place) == (first + place < bits.size and bits[first + place])
+  }
+
   var byte: u8 = 0
   for place in 0..8 {
     if bits.get(first + place) == true { byte |= 1 << place }

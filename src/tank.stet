@@ -56,6 +56,13 @@ fn Trip.allows(self, controls: Controls) -> Bool {
 // All that one write asks for. It has no order, so its parts can only be judged together.
 pub data Command { settings: Map<Control, Percent> = Map(), resets: Set<Trip> = Set() }
 
+// Whether it asks for 100% of this control, and for nothing else.
+spec fn Command.is_full_on(self, control: Control) -> Bool {
+  @resets.is_empty()
+    and @settings.get(control) == 100
+    and every other, _ in @settings { other == control }
+}
+
 pub type Refusal = heater_uncovered | held_off_by(Trip) | cause_remains(Trip)
 
 fn Controls.after(self, command: Command) -> Controls {
@@ -187,12 +194,29 @@ pub fn Tank.obey(edit self, command: Command) fails Refusal {
 // Whether `obey` would accept 100% for this control alone. That visits every inlet, and one read
 // can ask about them all, so this takes a short cut.
 pub fn Tank.is_ready(self, control: Control) -> Bool {
+  require @controls.has(control)
+  claim every command: Command {
+    if command.is_full_on(control) { result == not @forbids(command) }
+  }
+
+  prove every command: Command {
+    if command.is_full_on(control) {
+      wanted = @controls.after(command)
+      match control {
+        :inlet(index) => wanted.inlets[index] == 100
+        :drain | :stirrer => wanted.inlets == @controls.inlets
+        :heater => wanted == Controls { ..@controls, heater: 100 }
+      }
+    }
+  }
+
   match control {
     :inlet(_) => not @trips.has(:high_level)
     :drain | :stirrer => true
     :heater => not @trips.has(:dry_heater)
       and not @trips.has(:overheat)
-      and (@controls.heater == 100 or not @would_uncover_heater(@controls))
+      and (@controls.heater == 100
+        or not @would_uncover_heater(Controls { ..@controls, heater: 100 }))
   }
 }
 

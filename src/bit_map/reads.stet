@@ -1,0 +1,52 @@
+// Reads a run of bits from one state of the tank.
+part of bit_map
+
+pub spec fn BitMap.has_run(self, area: BitArea, start: Int, count: Int) -> Bool {
+  every offset in 0..count { @entries.has((area, start + offset)) }
+}
+
+// Whether each bit of the run shows its own point, in this one tank and these switches.
+pub spec fn BitMap.shows(
+  self,
+  tank: Tank,
+  switches_on: Set<Switch>,
+  area: BitArea,
+  start: Int,
+  bits: [Bool],
+) -> Bool {
+  every offset, bit in bits {
+    @entries.get((area, start + offset)) is some(entry)
+      and bit == entry.point.reads_one(tank, switches_on)
+  }
+}
+
+// Every bit comes from the one tank and switches that are passed in, which can't change during the
+// call.
+pub fn BitMap.read(
+  self,
+  tank: Tank,
+  switches_on: Set<Switch>,
+  area: BitArea,
+  start: u16,
+  count: BitReadCount,
+) -> List<Bool> fails Exception {
+  require @is_for(tank.plant)
+  claim never panics
+  claim if @has_run(area, start, count) { succeeds } else { fails :illegal_address }
+  claim if succeeds {
+    result.size == count and @shows(tank, switches_on, area, start, result)
+  }
+
+  // `ready.heater` takes as long as a tick, and any number of entries may show it.
+  var bits = List<Bool>(), known = Map<BitPoint, Bool>()
+  for offset in 0..count {
+    invariant bits.size == offset and @shows(tank, switches_on, area, start, bits)
+    invariant @has_run(area, start, offset)
+    invariant every point, bit in known { bit == point.reads_one(tank, switches_on) }
+
+    entry = @entries.get((area, start + offset)) else fail Exception.illegal_address
+    bits.push(known.get_or_insert_by(entry.point, () => entry.point.is_set(tank, switches_on)))
+  }
+
+  bits
+}
