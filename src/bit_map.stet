@@ -42,6 +42,15 @@ pub type BitMap {
   written_at: Map<BitPoint, Int>,
 }
   claim every _, entry in @entries { entry.point.is_in(@plant) }
+  claim every (area, _), entry in @entries { area is :coils or entry.point is not :reset(_) }
+
+  // Every entry's switch is listed, so that it's judged.
+  claim every _, entry in @entries {
+    if entry.point is :switch(switch) { @switches.has(switch) }
+  }
+
+  claim @switches.size == @entries.count((_, entry) => entry.point is :switch(_))
+  claim @switches.size <= 1000
 
   // A point is written by one coil. One write could otherwise give it two values, and then
   // couldn't take effect completely.
@@ -54,10 +63,33 @@ pub type BitMap {
   }
 
 pub fn BitMap.new(take plant: Plant) -> BitMap {
+  claim result.entries.is_empty(), identical(result.plant, Frozen.of(plant))
+
   BitMap { plant: Frozen.of(plant), entries: Map(), switches: [], written_at: Map() }
 }
 
+// Whether the entry can't go at this address, by itself or because of those that are there already.
+spec fn BitMap.refuses(self, area: BitArea, address: Int, point: BitPoint) -> Bool {
+  not point.is_in(@plant)
+    or @entries.has((area, address))
+    or (area is :discrete and point is :reset(_))
+    or (point is :switch(_) and @switches.size == 1000)
+    or (area is :coils
+      and point.is_writable()
+      and any (other_area, _), other in @entries { other_area is :coils and other.point == point })
+}
+
 pub fn BitMap.add(edit self, area: BitArea, address: u16, entry: BitEntry) fails BitProblem {
+  claim fails == (old self).refuses(area, address, entry.point)
+  claim identical(@plant, old @plant)
+  claim if succeeds {
+    not (old @entries).has((area, Int(address))) and @entries.get((area, Int(address))) == entry
+  }
+
+  claim every key: (BitArea, Int) {
+    key == (area, Int(address)) or @entries.get(key) == (old @entries).get(key)
+  }
+
   point = entry.point
   if not point.is_in(@plant) { fail BitProblem.unknown_point }
   if @entries.has((area, Int(address))) { fail BitProblem.shared_address }

@@ -13,8 +13,34 @@ pub type BitPoint =
   | ready(Control)
   | switch(Switch)
 
+spec fn trip_name(trip: Trip) -> Str {
+  match trip {
+    :high_level => "high_level"
+    :dry_heater => "dry_heater"
+    :overheat => "overheat"
+  }
+}
+
+// Whether a map file calls the point by this name.
+pub spec fn BitPoint.is_called(self, name: Str, plant: Plant) -> Bool {
+  match self {
+    :control(control) => Point.control(control).is_called(name, plant)
+    :reset(trip) => name.strip_prefix("reset.") == trip_name(trip)
+    :trip(trip) => name.strip_prefix("trip.") == trip_name(trip)
+    :cause(trip) => name.strip_prefix("cause.") == trip_name(trip)
+    :ready(control) =>
+      name.strip_prefix("ready.") is some(rest) and Point.control(control).is_called(rest, plant)
+    :switch(switch) => Point.reading(switch.reading).is_called(name, plant)
+  }
+}
+
 // This finds no switch, since that takes its marks as well as a name.
 pub fn BitPoint.named(name: Str, plant: Plant) -> BitPoint? {
+  claim if result is some(point) { point.is_called(name, plant) and point is not :switch(_) }
+  claim if result is none {
+    every point: BitPoint { point is :switch(_) or not point.is_called(name, plant) }
+  }
+
   if name.strip_prefix("reset.") is some(rest) { return :reset(try Trip.from_name(rest)) }
   if name.strip_prefix("trip.") is some(rest) { return :trip(try Trip.from_name(rest)) }
   if name.strip_prefix("cause.") is some(rest) { return :cause(try Trip.from_name(rest)) }

@@ -120,7 +120,50 @@ pub BadBitRow is Shown {
   }
 }
 
+// Whether the entry is just what the row says.
+spec fn BitRow.describes(self, entry: BitEntry, plant: Plant) -> Bool {
+  entry.point.is_called(@point, plant) and entry.on == (@on else 100) and match entry.point {
+    :switch(switch) => @on_at == switch.on_at and @off_at == switch.off_at
+    else => @on_at is none and @off_at is none
+  }
+}
+
+// Whether the row's `on` and marks have a use on this point, and are in range.
+spec fn BitRow.suits(self, point: BitPoint, area: BitArea, plant: Plant) -> Bool {
+  on_suits = if @on is some(on) { area is :coils and point is :control(_) and 0 < on <= 100 }
+  on_suits
+    and if point is :switch(switch) {
+      top = Point.reading(switch.reading).top(plant)
+      0 <= switch.on_at <= top and 0 <= switch.off_at <= top
+    }
+}
+
+spec fn BitRow.is_in(self, map: BitMap, area: BitArea) -> Bool {
+  map.entries.get((area, Int(@address))) is some(entry)
+    and @describes(entry, map.plant)
+    and @suits(entry.point, area, map.plant)
+}
+
 pub fn MapFile.bit_map(self) -> BitMap fails BadBitRow {
+  claim never panics
+  claim if succeeds { identical(result.plant, Frozen.of(@plant)) }
+
+  // Every row is in the map, and nothing else is.
+  claim if succeeds {
+    (every row in @coils { row.is_in(result, :coils) })
+      and (every row in @discrete { row.is_in(result, :discrete) })
+  }
+
+  claim if succeeds {
+    every (area, address), _ in result.entries {
+      if area is :coils {
+        any row in @coils { row.address == address }
+      } else {
+        any row in @discrete { row.address == address }
+      }
+    }
+  }
+
   var map = BitMap(@plant)
   add_bit_rows(edit map, :coils, @coils)
   add_bit_rows(edit map, :discrete, @discrete)
@@ -128,7 +171,22 @@ pub fn MapFile.bit_map(self) -> BitMap fails BadBitRow {
 }
 
 fn add_bit_rows(edit map: BitMap, area: BitArea, rows: [BitRow]) fails BadBitRow {
-  for row in rows {
+  claim identical(map.plant, old map.plant)
+  claim if succeeds {
+    every row in rows { row.is_in(map, area) }
+  }
+
+  claim every key, entry in old map.entries { map.entries.get(key) == entry }
+  claim every key, _ in map.entries {
+    (old map.entries).has(key) or any row in rows { key == (area, Int(row.address)) }
+  }
+
+  for at, row in rows {
+    invariant every key, entry in old map.entries { map.entries.get(key) == entry }
+    invariant every key, _ in map.entries {
+      (old map.entries).has(key) or any i in 0..at { key == (area, Int(rows[i].address)) }
+    }
+
     map.add(area, row.address, row.entry(area, map.plant)) catch problem {
       fail BadBitRow { area, address: row.address, point: row.point, problem }
     }
@@ -136,6 +194,16 @@ fn add_bit_rows(edit map: BitMap, area: BitArea, rows: [BitRow]) fails BadBitRow
 }
 
 fn BitRow.entry(self, area: BitArea, plant: Plant) -> BitEntry fails BitProblem {
+  claim if succeeds {
+    @describes(result, plant) and @suits(result.point, area, plant)
+  }
+
+  claim if fails {
+    every entry: BitEntry {
+      not (@describes(entry, plant) and @suits(entry.point, area, plant))
+    }
+  }
+
   point = @bit_point(plant)
   on = @on else return BitEntry { point }
   if area is not :coils or point is not :control(_) { fail BitProblem.on_is_unused }
