@@ -11,6 +11,7 @@ import ./bit_map { BitMap }
 import ./map_file { MapFile }
 import ./register_map { RegisterMap }
 import ./state { Shared }
+import ./switches
 import ./talk
 import ./tank { Tank }
 
@@ -22,6 +23,10 @@ data Options is cli.Cli {
 // Only a request or the clock reaches the tank, and a command only comes from a whole write.
 claim never uses Shared except [state.answer, state.keep_time]
 claim never uses Tank.obey except [RegisterMap.write, BitMap.write]
+
+// No tick passes without its switches being judged, and they're judged at no other time.
+claim never uses Tank.tick except [state.State.tick]
+claim never uses switches.judge except [state.State.new, state.State.tick]
 
 // The exit code is 2 for a bad option or map file, and 1 for any other failure.
 fn main() {

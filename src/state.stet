@@ -21,8 +21,14 @@ pub type State {
   // The maps were checked against this tank's plant, so they can show whatever the tank holds.
   claim @map.is_for(@tank.plant), @bit_map.is_for(@tank.plant)
 
+  // No switch is stale: one whose reading is at or past a mark shows it.
+  claim every switch in @bit_map.switches {
+    if switch.verdict(@tank) is some(is_on) { @switches_on.has(switch) == is_on }
+  }
+
 fn State.new(take map: RegisterMap, take bit_map: BitMap, now: MonotonicTime) -> State {
   require bit_map.is_for(map.plant)
+  claim switches.have_followed(result.bit_map.switches, result.tank, Set(), result.switches_on)
 
   tank = Tank(map.plant)
   var switches_on = Set<Switch>()
@@ -34,6 +40,14 @@ pub fn new(take map: RegisterMap, take bit_map: BitMap) -> SharedState<State> {
   shared_state.new(State(map, bit_map, Clock.monotonic()))
 }
 
+fn State.tick(edit self) {
+  claim if succeeds { Tank.tick.calls.size == 1 }
+  claim switches.have_followed(@bit_map.switches, @tank, old @switches_on, @switches_on)
+
+  @tank.tick()
+  switches.judge(@bit_map.switches, @tank, edit @switches_on)
+}
+
 // Runs every tick that's due, so the tank and its switches do the same however often they're asked.
 fn State.catch_up(edit self, now: MonotonicTime) {
   claim now - @last_tick < 100ms
@@ -42,9 +56,10 @@ fn State.catch_up(edit self, now: MonotonicTime) {
     (@last_tick - old @last_tick).micros() == 100_000 * Tank.tick.calls.size
   }
 
+  claim if @last_tick == old @last_tick { @switches_on == old @switches_on }
+
   while now - @last_tick >= tick {
-    @tank.tick()
-    switches.judge(@bit_map.switches, @tank, edit @switches_on)
+    @tick()
     @last_tick += tick
   }
 }
@@ -58,6 +73,10 @@ fn State.answer(edit self, body: [u8], now: MonotonicTime) -> List<u8> {
   claim now - @last_tick < 100ms
   claim @last_tick == old @last_tick or @last_tick <= now
   claim device.answer returned result
+
+  // The reply shows the switches as the last tick left them, and a request moves none by itself.
+  claim device.answer(switches_on: @switches_on) called
+  claim if @last_tick == old @last_tick { @switches_on == old @switches_on }
 
   @catch_up(now)
   device.answer(@map, @bit_map, edit @tank, @switches_on, body)
