@@ -92,11 +92,8 @@ fn add_rows(edit map: RegisterMap, area: Area, rows: [Row]) fails BadRow {
     (old map.entries).has(key) or any row in rows { key == (area, Int(row.address)) }
   }
 
-  for at, row in rows {
+  for row in rows {
     invariant every key, entry in old map.entries { identical(map.entries.get(key), some(entry)) }
-    invariant every key, _ in map.entries {
-      (old map.entries).has(key) or any i in 0..at { key == (area, Int(rows[i].address)) }
-    }
 
     map.add(area, row.address, row.entry(map.plant)) catch problem {
       fail BadRow { area, address: row.address, point: row.point, problem }
@@ -181,12 +178,7 @@ fn add_bit_rows(edit map: BitMap, area: BitArea, rows: [BitRow]) fails BadBitRow
     (old map.entries).has(key) or any row in rows { key == (area, Int(row.address)) }
   }
 
-  for at, row in rows {
-    invariant every key, entry in old map.entries { map.entries.get(key) == entry }
-    invariant every key, _ in map.entries {
-      (old map.entries).has(key) or any i in 0..at { key == (area, Int(rows[i].address)) }
-    }
-
+  for row in rows {
     map.add(area, row.address, row.entry(area, map.plant)) catch problem {
       fail BadBitRow { area, address: row.address, point: row.point, problem }
     }

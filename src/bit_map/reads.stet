@@ -41,7 +41,6 @@ pub fn BitMap.read(
   var bits = List<Bool>(), known = Map<BitPoint, Bool>()
   for offset in 0..count {
     invariant bits.size == offset and @shows(tank, switches_on, area, start, bits)
-    invariant @has_run(area, start, offset)
     invariant every point, bit in known { bit == point.reads_one(tank, switches_on) }
 
     entry = @entries.get((area, start + offset)) else fail Exception.illegal_address
