@@ -29,6 +29,7 @@
 - An entry whose 0 and top would read as the same number counts as not showing its range.
 - A point can be shown in any number of entries, but `reset` can't be an input register.
 - `on` has a use only on a control in `coils`, so it's refused on one in `discrete`.
+- An entry that can't be read at all, as with a misspelled field or a number that's too large or too fine to keep, is named by its line in the file and not by its address.
 - The 1,000 switches are counted over both lists, one for each entry, even if two have the same marks.
 - The drain runs before the inlets, so while it outruns them the tank shows one tick's inflow and not 0.
 - What a valve passes in a tick is rounded to a billionth of a litre. So 10 microlitres a minute runs 2% fast, and flows that balance on paper may not quite: with two inlets of 200 against a drain of 400, the heater is refused at exactly `covered_litres`.

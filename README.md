@@ -1,6 +1,6 @@
 # Mixing tank
 
-A Modbus TCP server that plays a mixing tank, for trying control screens on. A map file describes the tank, and ties its valves, stirrer, heater and readings to registers.
+A Modbus TCP server that plays a mixing tank, for trying control screens on. A map file describes the tank, and ties its valves, stirrer, heater and readings to registers, coils and discrete inputs.
 
     stet build
     tmp/main --listen 127.0.0.1:5020 --map maps/brine.json
@@ -47,6 +47,24 @@ Start from [maps/brine.json](maps/brine.json). Under `plant`, volumes are in lit
 
 The server exits with 2, and says why, if an entry names no point, overlaps another or runs past 65535, if a type and scale can't show a point's whole range, or if two holding entries write the same point.
 
+### Buttons and lamps
+`coils` and `discrete` list the bits, and either may be left out. Each list has its own addresses, from 0 to 65535. An entry has an `address` and a `point` from this table, where T is `high_level`, `dry_heater` or `overheat`, and C is `inlet.NAME`, `drain`, `stirrer` or `heater`.
+
+| Point | Reads 1 when | Writable in `coils` |
+|-|-|-|
+| C | It's above 0 | yes |
+| `reset.T` | Never | yes |
+| `trip.T` | T is latched | no |
+| `cause.T` | T's mark is passed, as a reset judges it, whether or not T is latched | no |
+| `ready.C` | Writing 100% to C alone would be accepted now | no |
+| `level`, `volume`, `temperature`, `concentration` | The entry's switch is on | no |
+
+Writing 0 to a control's coil sets it to 0. Writing 1 sets it to the entry's `on`, a percent above 0 and up to 100, which is 100 if left out. But a control that's already above 0 keeps its setting, so writing back what was read changes nothing. Writing 1 to `reset.T` resets T, and 0 does nothing.
+
+An entry for a reading is a switch, and gives `on_at` and `off_at`: two different values within that reading's range. If `on_at` is the higher, the switch turns on at or above it, and off at or below `off_at`. If it's the lower, the switch turns on at or below it, and off at or above `off_at`. In between, it stays as it was. It starts off, and is judged at the start and after every tick, by the value that registers show before scaling. There can be up to 1,000 switches.
+
+The server exits with 2, and says which entry and why, if a point is unknown, two entries in a list share an address, two coils write the same point, or `reset.T` is in `discrete`. It does so too if `on`, `on_at` or `off_at` is out of range or on an entry that has no use for it, if a switch lacks a mark or has equal ones, or if there are too many switches. A coil and a holding register may write the same point.
+
 ## The tank
 It moves in ticks of 100 ms. In each, the drain runs, the inlets blend in by volume, the room draws heat off with a time constant of an hour, and the heater warms the liquid as if it were water. The probe lags behind the blend, with a time constant of a minute in still liquid and 3 seconds at the stirrer's full speed.
 
@@ -57,12 +75,12 @@ It moves in ticks of 100 ms. In each, the drain runs, the inlets blend in by vol
 | Overheat | 4 | The liquid reaches `trip_celsius` | The heater |
 
 ## Requests
-Functions 3 and 4 read, and 6 and 16 write. A request that gets an exception has changed nothing.
+Functions 3 and 4 read registers, and 6 and 16 write them. Functions 1 and 2 read 1 to 2,000 bits, 5 writes one coil with FF00 or 0000, and 15 writes 1 to 1,968. Spare bits in a last byte are 0 in a reply, and ignored in a write. A request that gets an exception has changed nothing.
 
 | Exception | Why |
 |-|-|
 | 1 | It's some other function |
-| 2 | It covers an unmapped register or half of a two-register value, or writes a read-only point |
+| 2 | It covers an unmapped address or half of a two-register value, or writes a read-only point |
 | 3 | It's malformed, or a value is out of range |
 | 4 | It turns the heater on or up when that's uncovered or will be by the next tick, turns on what a trip holds off, or resets a trip whose mark is still passed |
 
@@ -71,13 +89,16 @@ A write is judged as a whole, so one write can reset a trip and restart what it 
 ## What's proved
 **Requests,** for any map and any state of the tank, from the bytes of the request to those of the reply:
 - A request gets an exception just when the table above says so, and gets that one. Every other request is carried out, and working out a reply never panics.
-- A write that isn't acknowledged leaves the tank as it was. One that is gives each control that it covers the value in its words, resets just the trips that it names, and changes nothing else.
-- A read covers only whole values, and all of its words show one state of the tank.
+- A write that isn't acknowledged leaves the tank as it was. One that is gives each control that it covers the value that its words or its bit ask for, resets just the trips that it names, and changes nothing else.
+- Coils and registers are refused by the same interlocks. Writing back what a run of writable coils reads now is accepted, and changes no control or trip.
+- A read covers only whole values, and all of its words or bits show one state of the tank.
+- Each bit reads as the table of bits says, and spare bits are 0. So a `ready` lamp is lit just when the interlocks would accept 100% for that control alone.
 - Each register holds its own point's value, with its entry's type, scaling and word order, and each trip has its own bit. The scaling is done in 64-bit floats, and the proof takes their rounding as it comes.
 - A header is accepted just if its protocol id and length are right, and a reply's frame has that header's transaction and unit.
 
 **The map:**
-- It has just the rows of its file. No entries overlap, no point is written in two places, and every value that a point can take fits its registers.
+- It has just the rows of its file. No entries overlap, no point is written by two coils or by two holding entries, and every value that a point can take fits its registers.
+- Every `on` and every mark is in range and has a use, and there are at most 1,000 switches.
 - An entry is refused only for a reason that's given above or in NOTES.md.
 
 **The tank:**
@@ -87,15 +108,17 @@ A write is judged as a whole, so one write can reset a trip and restart what it 
 - Each inlet blends in its own liquid by volume, to 16 decimal places of a degree or a percent for each inlet in each tick. The blend lies within the range of what was in the tank and what the open inlets bring.
 - The room, the heater and the probe move at the rates above, at every power and speed, to 16 decimal places in each tick.
 - Before a request is answered, the tank has run one tick for each 100 ms of the clock reading that it was given.
+- Every switch is judged by its marks at the start and after each of those ticks. A request that finds no tick due moves no switch.
 
 **Where the proofs stop.** These are only tested:
 - reading the map file's JSON, and that a file of sound rows loads as a whole
+- that a switch comes out the same over a whole run however often it's read, since the proofs take one tick or request at a time
 - that the rounding of temperatures and concentrations doesn't add up as the ticks go by
 - the exact edges of each type's range, and which `float32` scales are too small to show anything
 - joining the parts in a connection: reading frames from the socket, passing on each reply, and closing after a minute of silence
 - that callers who act at once take turns, which rests on Stet's shared state
 - that the clock is real time, and that the task which ticks an idle tank does so
 
-The tests include a plain model of the tank, and a run of the built server with the largest map and 100 callers.
+The tests include a plain model of the tank with its registers and bits, and a run of the built server with the largest map and 100 callers.
 
 The limits on `plant` are checked at run time, as the file is read. Nothing checks that `main` starts the task which ticks an idle tank. Without it, the first reply after a long quiet would be slow, and with hundreds of inlets the tank could fall too far behind to answer.

@@ -17,7 +17,7 @@ import ./tank { Tank }
 
 data Options is cli.Cli {
   listen: net.Address,  // where callers connect
-  map: cli.File,        // the JSON file that describes the tank and its registers
+  map: cli.File,        // the JSON file that describes the tank, its registers and its bits
 }
 
 // Only a request or the clock reaches the tank, and a command only comes from a whole write.

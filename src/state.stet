@@ -82,7 +82,8 @@ fn State.answer(edit self, body: [u8], now: MonotonicTime) -> List<u8> {
   device.answer(@map, @bit_map, edit @tank, @switches_on, body)
 }
 
-// The whole request is one change, so no tick and no other caller can come between its registers.
+// The whole request is one change, so no tick and no other caller can come between its registers
+// or bits.
 pub fn answer(body: [u8]) -> List<u8> {
   require not body.is_empty()
   claim shared_state.change.calls.size <= 1
