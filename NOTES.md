@@ -1,7 +1,7 @@
 # Notes
 
 ## Open questions
-- **May a switch's mark have more than nine decimal places?** Taken as no, even for a temperature or a concentration, since the reading that it's compared with has nine. Such a map is refused.
+- **With `fill_gaps`, may a block start or end in the middle of a two-register value?** Taken as no, so it still gets exception 2. That address is in use, so it isn't a gap, and a driver that fetched the halves in two blocks would get them from two instants, against rule 2. A map has to keep such values off the edges of its driver's blocks.
 
 ## Rules that must always hold
 1. My write takes effect completely, or it's refused and changes nothing.
@@ -13,6 +13,8 @@
 7. My write of coils takes effect completely or changes nothing, and meets every interlock that a write of registers does.
 8. The bits of one reply show one instant, and a `ready` lamp is lit just when that write would be accepted.
 9. A switch shows the same however often or seldom I read it.
+10. A request that succeeds without `fill_gaps` gets the same answer with it.
+11. `fill_gaps` changes no write, and a map without it refuses every read that covers an unused address.
 
 ## Other rules
 - Every unit id is answered, and they all reach the same tank.
