@@ -22,7 +22,7 @@ spec fn is_answer(
   }
 
   match request {
-    :read(area, start, count) => if map.has_whole_values(area, start, count) {
+    :read(area, start, count) => if map.can_read(area, start, count) {
       is_unchanged
         and reply.size == 2 + 2 * count
         and reply[0] == function

@@ -143,6 +143,8 @@ test "a bad map file stops the start, and the log says why" with scenarios {
     (`"high_level_litres": 950`, `"high_level_litres": 1001`, "high_level_litres can't be more"),
     (`"covered_litres": 200`, `"covered_litres": 950`, "must be below high_level_litres"),
     (`"covered_litres": 200`, `"covered_litres": 0`, "must be at least 0.001"),
+    (`"plant":`, `"fill_gaps": 1, "plant":`, "fill_gaps"),
+    (`"plant":`, `"fill_gaps": "yes", "plant":`, "fill_gaps"),
     (`"concentration": 24`, `"concentration": 101`, "concentration"),
     (`"coils": [`, `"coils": [{"address": 8, "point": "drain"},`, "coil 2, drain: an earlier coil"),
     (`"trip.overheat"`, `"reset.overheat"`, "discrete input 2, reset.overheat: it has to be a"),
@@ -397,5 +399,63 @@ test "coils meet the interlocks at the heater's edge" with scenarios {
     wait(500ms)
     exchange("01 0000 0008", "01 01 04")
     exchange("02 0000 000A", "02 02 92 02")
+  })
+}
+
+const filling = `"fill_gaps": true,`
+
+// The sample map from 850 litres, with this text before `plant`.
+fn block_map(setting: Str = filling) -> List<u8> {
+  brine_map.replace(`"litres": 0`, `"litres": 850`).replace(`"plant":`, setting + `"plant":`)
+}
+
+test "a block of readings has 0 in its gaps" with scenarios {
+  with_map(block_map(), () => {
+    exchange("04 0000 000A", "04 14 2134 000C F850 41A0 0000 0000 0000 0000 0000 0000")
+  })
+}
+
+test "a block with a gap is refused if `fill_gaps` is false or left out" with scenarios {
+  with_map(block_map(each(`"fill_gaps": false,`, "")), () => {
+    exchange("04 0000 000A", "84 02")
+    exchange("03 0000 000A", "83 02")
+  })
+}
+
+test "gaps between entries are filled, but half of a value is no gap" with scenarios {
+  added = `{"address": 10, "point": "level", "type": "uint16"},`
+    + `{"address": 12, "point": "volume", "type": "uint32", "scale": 1000,`
+    + `"word_order": "low_first"},`
+  with_map(block_map().replace(`"input": [`, `"input": [` + added), () => {
+    exchange("04 0007 0009", "04 12 0000 0000 0000 0055 0000 F850 000C 0000 0000")
+    exchange("04 0008 0003", "04 06 0000 0000 0055")
+    exchange("04 0008 0005", "84 02")
+    exchange("04 000D 0001", "84 02")
+    exchange("04 000D 000A", "84 02")
+  })
+}
+
+test "a block of settings shows what was written" with scenarios {
+  with_map(block_map(), () => {
+    exchange("06 0003 01F4", "06 0003 01F4")
+    exchange("03 0000 000A", "03 14 0000 0000 0000 01F4 0000 0000 0000 0000 0000 0000")
+  })
+}
+
+test "a block of registers can reach the last address, but not pass it" with scenarios {
+  with_map(block_map(), () => {
+    exchange("04 FF83 007D", "04 FA" + "00".repeat(250))
+    exchange("04 FF84 007D", "84 02")
+    exchange("04 0100 007E", "84 03")
+    exchange("04 0100 0000", "84 03")
+  })
+}
+
+test "a write to a gap in the registers is refused, and changes nothing" with scenarios {
+  with_map(block_map(), () => {
+    exchange("06 0007 0000", "86 02")
+    exchange("10 0006 0002 04 0000 0000", "90 02")
+    exchange("10 0003 0005 0A 01F4 0000 0000 0000 0000", "90 02")
+    exchange("03 0003 0001", "03 02 0000")
   })
 }

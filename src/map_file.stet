@@ -31,6 +31,7 @@ pub data BitRow is Json {
 
 pub data MapFile is Json {
   plant: Plant,
+  fill_gaps: Bool = false,
   holding: List<Row> = [],
   input: List<Row> = [],
   coils: List<BitRow> = [],
@@ -58,6 +59,7 @@ spec fn Row.is_in(self, map: RegisterMap, area: Area) -> Bool {
 pub fn MapFile.register_map(self) -> RegisterMap fails BadRow {
   claim never panics
   claim if succeeds { identical(result.plant, Frozen.of(@plant)) }
+  claim if succeeds { result.fills_gaps == @fill_gaps }
 
   // Every row is in the map, and nothing else is.
   claim if succeeds {
@@ -75,14 +77,14 @@ pub fn MapFile.register_map(self) -> RegisterMap fails BadRow {
     }
   }
 
-  var map = RegisterMap(@plant)
+  var map = RegisterMap(@plant, @fill_gaps)
   add_rows(edit map, :holding, @holding)
   add_rows(edit map, :input, @input)
   map
 }
 
 fn add_rows(edit map: RegisterMap, area: Area, rows: [Row]) fails BadRow {
-  claim identical(map.plant, old map.plant)
+  claim identical(map.plant, old map.plant), map.fills_gaps == old map.fills_gaps
   claim if succeeds {
     every row in rows { row.is_in(map, area) }
   }

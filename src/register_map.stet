@@ -37,6 +37,9 @@ pub type RegisterMap {
   // An entry is listed under its first address only.
   pub readonly entries: Map<(Area, Int), Entry>,
 
+  // Whether a read takes an address that no entry uses as 0. A write never does.
+  pub readonly fills_gaps: Bool,
+
   // The holding address of each point that can be written.
   written_at: Map<Point, Int>,
 }
@@ -60,10 +63,11 @@ pub type RegisterMap {
     @entries.get((:holding, address)) is some(entry) and entry.point == point
   }
 
-pub fn RegisterMap.new(take plant: Plant) -> RegisterMap {
+pub fn RegisterMap.new(take plant: Plant, fills_gaps: Bool = false) -> RegisterMap {
   claim result.entries.is_empty(), identical(result.plant, Frozen.of(plant))
+  claim result.fills_gaps == fills_gaps
 
-  RegisterMap { plant: Frozen.of(plant), entries: Map(), written_at: Map() }
+  RegisterMap { plant: Frozen.of(plant), entries: Map(), fills_gaps, written_at: Map() }
 }
 
 // Whether the entry can't go at this address, by itself or because of one that's there already.
@@ -80,7 +84,7 @@ pub spec fn RegisterMap.refuses(self, area: Area, address: Int, entry: Entry) ->
 
 pub fn RegisterMap.add(edit self, area: Area, address: u16, entry: Entry) fails Problem {
   claim fails == (old self).refuses(area, address, entry)
-  claim identical(@plant, old @plant)
+  claim identical(@plant, old @plant), @fills_gaps == old @fills_gaps
   claim if succeeds {
     not (old @entries).has((area, Int(address)))
       and identical(@entries.get((area, Int(address))), some(entry))

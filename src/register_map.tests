@@ -95,3 +95,38 @@ test "a long write resets just the trips that it names, wherever its reset comes
   expect tank.trips.has(:high_level) == ((bits & 1) == 0)
   expect tank.trips.has(:overheat) == ((bits & 4) == 0)
 }
+
+// Each letter is a register: `.` is unused, `w` is a word, and `H` and `L` are a value's halves.
+test "a read fills just the gaps, and only if it's asked to" {
+  layout = each("........", "..w.HL..", "HL.HLw.w", ".wHLHL.w", "w.....HL")
+  (base, fills_gaps) = (each(0, 65_528), each(false, true))
+  tank = Tank(plant_holding(850))
+  var map = RegisterMap(tank.plant, fills_gaps), expected = List<u16>()
+  level = Entry { point: :reading(:level), encoding: Encoding { format: :uint16 } }
+  volume = Entry { point: :reading(:volume), encoding: Encoding { format: :uint32, scale: 1000 } }
+  for at, letter in layout.bytes {
+    // The other list's entries make no difference.
+    if at % 2 == 0 { map.add(:holding, u16(base + at), volume) }
+    if letter is 'w' | 'H' {
+      map.add(:input, u16(base + at), if letter == 'w' { level } else { volume })
+    }
+
+    expected.push(match letter {
+      'w' => 85
+      'H' => 0x000C
+      'L' => 0xF850
+      else => 0
+    })
+  }
+
+  for start in 0..8 {
+    for end in start + 1..=8 {
+      run = layout[start..end]
+      if run.starts_with("L") or run.ends_with("H") or (run.has('.') and not fills_gaps) {
+        expect map.read(tank, :input, u16(base + start), end - start) fails :illegal_address
+      } else {
+        expect map.read(tank, :input, u16(base + start), end - start) == expected[start..end]
+      }
+    }
+  }
+}

@@ -1,6 +1,21 @@
 // Reads a run of registers from one state of the tank.
 part of register_map
 
+// Whether there's such a register, and no entry uses it, even for its second word.
+spec fn RegisterMap.is_gap(self, area: Area, address: Int) -> Bool {
+  0 <= address <= 65_535 and every (other_area, first), entry in @entries {
+    other_area != area or not (first <= address < first + entry.size())
+  }
+}
+
+// Whether the run is all whole values, and gaps if the map fills them.
+pub spec fn RegisterMap.can_read(self, area: Area, start: Int, count: Int) -> Bool {
+  every address in start..start + count {
+    @is_in_whole_value(area, address, start, start + count)
+      or (@fills_gaps and @is_gap(area, address))
+  }
+}
+
 // Whether the entry's words are all there from `offset` on, and hold its point's value in this
 // tank.
 spec fn Entry.shows(self, tank: Tank, words: [u16], offset: Int) -> Bool {
@@ -9,10 +24,14 @@ spec fn Entry.shows(self, tank: Tank, words: [u16], offset: Int) -> Bool {
     and @encoding.shows(@point.value(tank), words[offset..offset + @size()])
 }
 
-// Whether every value that starts in this run of words is shown as it is in this one tank.
+// Whether every value that starts in this run of words is shown as it is in this one tank, and
+// every gap as 0.
 pub spec fn RegisterMap.shows(self, tank: Tank, area: Area, start: Int, words: [u16]) -> Bool {
   every offset in 0..words.size {
-    if @entries.get((area, start + offset)) is some(entry) { entry.shows(tank, words, offset) }
+    match @entries.get((area, start + offset)) {
+      some(entry) => entry.shows(tank, words, offset)
+      none => if @is_gap(area, start + offset) { words[offset] == 0 }
+    }
   }
 }
 
@@ -21,16 +40,33 @@ pub fn RegisterMap.read(self, tank: Tank, area: Area, start: u16, count: ReadCou
     fails Exception {
   require @is_for(tank.plant)
   claim never panics
-  claim if @has_whole_values(area, start, count) { succeeds } else { fails :illegal_address }
+  claim if @can_read(area, start, count) { succeeds } else { fails :illegal_address }
   claim if succeeds { result.size == count and @shows(tank, area, start, result) }
 
-  slots = @slots(area, start, count)
-  var words = List<u16>()
-  for at, slot in slots {
-    invariant words.size == end_of(slots, at)
+  // Half of a value is refused, even if gaps are filled: a caller who could fetch the halves
+  // separately would get them from two instants.
+  claim if succeeds {
+    every (other_area, first), entry in @entries {
+      if other_area == area and entry.size() == 2 {
+        (start <= first < start + count) == (start <= first + 1 < start + count)
+      }
+    }
+  }
 
-    Entry { point, encoding } = slot.entry
-    words.append(encoding.encode(point.value(tank)) else never)
+  var words = List<u16>()
+  while words.size < count {
+    invariant words.size <= count and @can_read(area, start, words.size)
+    invariant @shows(tank, area, start, words)
+
+    address = start + words.size
+    if @entries.get((area, address)) is some(entry) {
+      if entry.size() > count - words.size { fail Exception.illegal_address }
+      words.append(entry.encoding.encode(entry.point.value(tank)) else never)
+    } else if @fills_gaps and address <= 0xFFFF and not @is_used(area, address) {
+      words.push(0)
+    } else {
+      fail Exception.illegal_address
+    }
   }
 
   words

@@ -64,7 +64,7 @@ fn RegisterMap.command(self, start: u16, words: [u16]) -> Command fails Exceptio
     every trip: Trip { result.resets.has(trip) == @resets(trip, start, words) }
   }
 
-  slots = @slots(:holding, start, words.size)
+  slots = @slots(start, words.size)
   prove every slot in slots {
     if @can_write(start, words.size) { slot.entry.point.is_writable() }
   } by {
