@@ -35,6 +35,9 @@ pub type BitMap {
   pub readonly plant: Frozen<Plant>,
   pub readonly entries: Map<(BitArea, Int), BitEntry>,
 
+  // Whether a read takes an address that no entry uses as 0. A write never does.
+  pub readonly fills_gaps: Bool,
+
   // The switch of each entry that has one.
   pub readonly switches: List<Switch>,
 
@@ -62,10 +65,11 @@ pub type BitMap {
     @entries.get((:coils, address)) is some(entry) and entry.point == point
   }
 
-pub fn BitMap.new(take plant: Plant) -> BitMap {
+pub fn BitMap.new(take plant: Plant, fills_gaps: Bool = false) -> BitMap {
   claim result.entries.is_empty(), identical(result.plant, Frozen.of(plant))
+  claim result.fills_gaps == fills_gaps
 
-  BitMap { plant: Frozen.of(plant), entries: Map(), switches: [], written_at: Map() }
+  BitMap { plant: Frozen.of(plant), entries: Map(), fills_gaps, switches: [], written_at: Map() }
 }
 
 // Whether the entry can't go at this address, by itself or because of those that are there already.
@@ -81,7 +85,7 @@ spec fn BitMap.refuses(self, area: BitArea, address: Int, point: BitPoint) -> Bo
 
 pub fn BitMap.add(edit self, area: BitArea, address: u16, entry: BitEntry) fails BitProblem {
   claim fails == (old self).refuses(area, address, entry.point)
-  claim identical(@plant, old @plant)
+  claim identical(@plant, old @plant), @fills_gaps == old @fills_gaps
   claim if succeeds {
     not (old @entries).has((area, Int(address))) and @entries.get((area, Int(address))) == entry
   }

@@ -37,7 +37,7 @@ spec fn is_answer(
       some(exception) => is_unchanged and is_exception(reply, function, exception)
       none => map.has_written(before, after, start, words) and body.size >= 5 and reply == body[..5]
     }
-    :read_bits(area, start, count) => if bit_map.has_run(area, start, count) {
+    :read_bits(area, start, count) => if bit_map.can_read(area, start, count) {
       is_unchanged and any bits: List<Bool> {
         bits.size == count
           and modbus.is_bits_reply(reply, function, bits)

@@ -419,6 +419,8 @@ test "a block with a gap is refused if `fill_gaps` is false or left out" with sc
   with_map(block_map(each(`"fill_gaps": false,`, "")), () => {
     exchange("04 0000 000A", "84 02")
     exchange("03 0000 000A", "83 02")
+    exchange("02 0000 0018", "82 02")
+    exchange("01 0000 0010", "81 02")
   })
 }
 
@@ -457,5 +459,58 @@ test "a write to a gap in the registers is refused, and changes nothing" with sc
     exchange("10 0006 0002 04 0000 0000", "90 02")
     exchange("10 0003 0005 0A 01F4 0000 0000 0000 0000", "90 02")
     exchange("03 0003 0001", "03 02 0000")
+  })
+}
+
+test "a block of bits has 0 in its gaps" with scenarios {
+  with_map(block_map(), () => {
+    exchange("02 0000 0018", "02 03 C0 01 00")
+    exchange("05 0003 FF00", "05 0003 FF00")
+    exchange("01 0000 0010", "01 02 08 00")
+  })
+}
+
+test "gaps between bits are filled" with scenarios {
+  added = `{"address": 10, "point": "ready.drain"}, {"address": 16, "point": "ready.drain"},`
+  with_map(block_map().replace(`"coils": [`, `"coils": [` + added), () => {
+    exchange("01 0008 000A", "01 02 04 01")
+  })
+}
+
+test "`coils` can be left out, and reads as 0" with scenarios {
+  map = block_map()
+  coils_at = map.find_bytes(`"coils"`) else panic("no coils")
+  discrete_at = map.find_bytes(`"discrete"`) else panic("no discrete inputs")
+  with_map(concat([map[..coils_at], map[discrete_at..]]), () => {
+    exchange("01 0000 0009", "01 02 00 00")
+  })
+}
+
+test "a list that's empty or left out is one long gap" with scenarios {
+  (before_lists, _) = block_map().cut_bytes(",\n  \"holding\"")
+  lists = each("", `, "holding": [], "input": [], "coils": [], "discrete": []`)
+  with_map(concat([before_lists, lists, "}"]), () => {
+    exchange("01 0000 0009", "01 02 00 00")
+    exchange("02 0000 0009", "02 02 00 00")
+    exchange("03 0000 0002", "03 04 0000 0000")
+    exchange("04 0000 0002", "04 04 0000 0000")
+  })
+}
+
+test "a block of bits can reach the last address, but not pass it" with scenarios {
+  with_map(block_map(), () => {
+    exchange("02 FFFF 0001", "02 01 00")
+    exchange("02 FFFF 0002", "82 02")
+    exchange("01 F830 07D0", "01 FA" + "00".repeat(250))
+    exchange("01 F831 07D0", "81 02")
+    exchange("01 0100 07D1", "81 03")
+  })
+}
+
+test "a write to a gap in the coils is refused, and changes nothing" with scenarios {
+  with_map(block_map(), () => {
+    exchange("05 0008 0000", "85 02")
+    exchange("0F 0000 0009 02 01 00", "8F 02")
+    exchange("01 0000 0009", "01 02 00 00")
   })
 }

@@ -146,6 +146,7 @@ spec fn BitRow.is_in(self, map: BitMap, area: BitArea) -> Bool {
 pub fn MapFile.bit_map(self) -> BitMap fails BadBitRow {
   claim never panics
   claim if succeeds { identical(result.plant, Frozen.of(@plant)) }
+  claim if succeeds { result.fills_gaps == @fill_gaps }
 
   // Every row is in the map, and nothing else is.
   claim if succeeds {
@@ -163,14 +164,14 @@ pub fn MapFile.bit_map(self) -> BitMap fails BadBitRow {
     }
   }
 
-  var map = BitMap(@plant)
+  var map = BitMap(@plant, @fill_gaps)
   add_bit_rows(edit map, :coils, @coils)
   add_bit_rows(edit map, :discrete, @discrete)
   map
 }
 
 fn add_bit_rows(edit map: BitMap, area: BitArea, rows: [BitRow]) fails BadBitRow {
-  claim identical(map.plant, old map.plant)
+  claim identical(map.plant, old map.plant), map.fills_gaps == old map.fills_gaps
   claim if succeeds {
     every row in rows { row.is_in(map, area) }
   }

@@ -1,11 +1,15 @@
 // Reads a run of bits from one state of the tank.
 part of bit_map
 
-pub spec fn BitMap.has_run(self, area: BitArea, start: Int, count: Int) -> Bool {
-  every offset in 0..count { @entries.has((area, start + offset)) }
+// Whether the run is all entries, and gaps if the map fills them.
+pub spec fn BitMap.can_read(self, area: BitArea, start: Int, count: Int) -> Bool {
+  every offset in 0..count {
+    @entries.has((area, start + offset)) or (@fills_gaps and start + offset <= 65_535)
+  }
 }
 
-// Whether each bit of the run shows its own point, in this one tank and these switches.
+// Whether each bit of the run shows its own point, in this one tank and these switches, and each
+// gap shows 0.
 pub spec fn BitMap.shows(
   self,
   tank: Tank,
@@ -15,8 +19,10 @@ pub spec fn BitMap.shows(
   bits: [Bool],
 ) -> Bool {
   every offset, bit in bits {
-    @entries.get((area, start + offset)) is some(entry)
-      and bit == entry.point.reads_one(tank, switches_on)
+    match @entries.get((area, start + offset)) {
+      some(entry) => bit == entry.point.reads_one(tank, switches_on)
+      none => @fills_gaps and not bit
+    }
   }
 }
 
@@ -32,7 +38,7 @@ pub fn BitMap.read(
 ) -> List<Bool> fails Exception {
   require @is_for(tank.plant)
   claim never panics
-  claim if @has_run(area, start, count) { succeeds } else { fails :illegal_address }
+  claim if @can_read(area, start, count) { succeeds } else { fails :illegal_address }
   claim if succeeds {
     result.size == count and @shows(tank, switches_on, area, start, result)
   }
@@ -41,10 +47,17 @@ pub fn BitMap.read(
   var bits = List<Bool>(), known = Map<BitPoint, Bool>()
   for offset in 0..count {
     invariant bits.size == offset and @shows(tank, switches_on, area, start, bits)
+    invariant @can_read(area, start, offset)
     invariant every point, bit in known { bit == point.reads_one(tank, switches_on) }
 
-    entry = @entries.get((area, start + offset)) else fail Exception.illegal_address
-    bits.push(known.get_or_insert_by(entry.point, () => entry.point.is_set(tank, switches_on)))
+    address = start + offset
+    if @entries.get((area, address)) is some(entry) {
+      bits.push(known.get_or_insert_by(entry.point, () => entry.point.is_set(tank, switches_on)))
+    } else if @fills_gaps and address <= 0xFFFF {
+      bits.push(false)
+    } else {
+      fail Exception.illegal_address
+    }
   }
 
   bits
