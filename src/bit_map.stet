@@ -113,3 +113,11 @@ pub fn BitMap.add(edit self, area: BitArea, address: u16, entry: BitEntry) fails
 
 // Whether the plant has the points that the entries were checked against.
 pub fn BitMap.is_for(self, plant: Plant) -> Bool { @plant.inlets.size == plant.inlets.size }
+
+// Whether the maps differ in nothing but `fills_gaps`.
+pub spec fn BitMap.has_layout_of(self, other: BitMap) -> Bool {
+  identical(@plant, other.plant)
+    and identical(@entries, other.entries)
+    and identical(@switches, other.switches)
+    and identical(@written_at, other.written_at)
+}

@@ -14,6 +14,40 @@ test "any request gets its own function back, or an exception" (
   }
 }
 
+// Each starts near the sample's entries, which are at both ends of the addresses.
+fn requests_near_entries() -> List<List<u8>> {
+  var requests = List<List<u8>>()
+  for address in -3..11 {
+    start = u16.wrap(address).be_bytes()
+    for count in u8(1)..=11 {
+      for function in u8(1)..=4 { requests.push(concat([[function], start, [0, count]])) }
+      bytes = count.ceil_div(8)
+      requests.push(concat([[15], start, [0, count, bytes], List.filled(bytes, count)]))
+      words = List.filled_by(2 * count, i => if i == 1 { count } else { 0 })
+      requests.push(concat([[16], start, [0, count, 2 * count], words]))
+    }
+
+    for function in u8(5)..=6 { requests.push(concat([[function], start, [0, 0]])) }
+  }
+
+  requests
+}
+
+test "`fill_gaps` changes nothing but reads that got exception 2" {
+  (map, bit_map) = (sample_map(), sample_bit_map())
+  (filled_map, filled_bit_map) = (sample_map(fills_gaps: true), sample_bit_map(fills_gaps: true))
+  var tank = Tank(plant_holding(Amount(1) * each(0, 100, 900)))
+  var filled_tank = copy tank
+  for request in requests_near_entries() {
+    reply = answer(map, bit_map, edit tank, Set(), request)
+    filled_reply = answer(filled_map, filled_bit_map, edit filled_tank, Set(), request)
+    if reply is not [0x81..=0x84, 2] { expect filled_reply == reply }
+    expect filled_tank == tank
+    tank.tick()
+    filled_tank.tick()
+  }
+}
+
 table Opening | percent: u16 {
   shut        | 0
   half        | 50

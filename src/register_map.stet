@@ -121,3 +121,10 @@ fn RegisterMap.is_used(self, area: Area, address: Int) -> Bool {
 pub fn RegisterMap.is_for(self, plant: Plant) -> Bool {
   @plant.capacity_litres == plant.capacity_litres and @plant.inlets.size == plant.inlets.size
 }
+
+// Whether the maps differ in nothing but `fills_gaps`.
+pub spec fn RegisterMap.has_layout_of(self, other: RegisterMap) -> Bool {
+  identical(@plant, other.plant)
+    and identical(@entries, other.entries)
+    and identical(@written_at, other.written_at)
+}

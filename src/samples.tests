@@ -27,7 +27,7 @@ pub fn plant_holding(litres: Litres) -> Plant {
   }
 }
 
-pub fn sample_map() -> RegisterMap {
+pub fn sample_map(fills_gaps: Bool = false) -> RegisterMap {
   whole = Encoding { format: :uint16 }
   float = Encoding { format: :float32 }
   rows: List<(Area, u16, Point, Encoding)> = [
@@ -49,7 +49,7 @@ pub fn sample_map() -> RegisterMap {
     (:input, 5, :reading(:concentration), whole),
     (:input, 6, :control(:heater), whole),
   ]
-  var map = RegisterMap(plant_holding(0))
+  var map = RegisterMap(plant_holding(0), fills_gaps)
   for (area, address, point, encoding) in rows {
     map.add(area, address, Entry { point, encoding }) catch problem { panic("{problem}") }
   }
@@ -57,7 +57,7 @@ pub fn sample_map() -> RegisterMap {
   map
 }
 
-pub fn sample_bit_map() -> BitMap {
+pub fn sample_bit_map(fills_gaps: Bool = false) -> BitMap {
   rows: List<(BitArea, u16, BitPoint, OnPercent)> = [
     (:coils, 0, :control(:inlet(0)), 100),
     (:coils, 1, :control(:inlet(1)), 50),
@@ -80,7 +80,7 @@ pub fn sample_bit_map() -> BitMap {
     (:discrete, 8, :switch(Switch { reading: :volume, on_at: 110, off_at: 50 }), 100),
     (:discrete, 9, :switch(Switch { reading: :level, on_at: 0.1, off_at: 15 }), 100),
   ]
-  var map = BitMap(plant_holding(0))
+  var map = BitMap(plant_holding(0), fills_gaps)
   for (area, address, point, on) in rows {
     map.add(area, address, BitEntry { point, on }) catch problem { panic("{problem}") }
   }

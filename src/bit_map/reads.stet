@@ -62,3 +62,19 @@ pub fn BitMap.read(
 
   bits
 }
+
+// A read that succeeds without `fill_gaps` gives the same bits with it.
+pub proof fn filling_keeps_reads(
+  plain: BitMap,
+  filled: BitMap,
+  tank: Tank,
+  switches_on: Set<Switch>,
+  area: BitArea,
+  start: u16,
+  count: BitReadCount,
+) {
+  require filled.has_layout_of(plain), filled.fills_gaps, plain.is_for(tank.plant)
+  claim if plain.read(tank, switches_on, area, start, count) returns bits {
+    filled.read(tank, switches_on, area, start, count) returns same and same == bits
+  }
+}

@@ -132,3 +132,18 @@ pub fn BitMap.write(self, edit tank: Tank, start: u16, bits: [Bool]) fails Excep
   command = @command(tank, start, bits)
   tank.obey(command) catch _ { fail Exception.device_failure }
 }
+
+// With or without `fill_gaps`, a write is refused for the same reason, or makes the same change.
+pub proof fn filling_keeps_writes(
+  plain: BitMap,
+  filled: BitMap,
+  before: Tank,
+  after: Tank,
+  start: u16,
+  bits: [Bool],
+) {
+  require filled.has_layout_of(plain)
+  claim filled.refusal(before, start, bits) == plain.refusal(before, start, bits)
+  claim filled.has_written(before, after, start, bits)
+    == plain.has_written(before, after, start, bits)
+}

@@ -71,3 +71,18 @@ pub fn RegisterMap.read(self, tank: Tank, area: Area, start: u16, count: ReadCou
 
   words
 }
+
+// A read that succeeds without `fill_gaps` gives the same words with it.
+pub proof fn filling_keeps_reads(
+  plain: RegisterMap,
+  filled: RegisterMap,
+  tank: Tank,
+  area: Area,
+  start: u16,
+  count: ReadCount,
+) {
+  require filled.has_layout_of(plain), filled.fills_gaps, plain.is_for(tank.plant)
+  claim if plain.read(tank, area, start, count) returns words {
+    filled.read(tank, area, start, count) returns same and same == words
+  }
+}

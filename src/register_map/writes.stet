@@ -164,3 +164,18 @@ pub fn RegisterMap.write(self, edit tank: Tank, start: u16, words: [u16]) fails 
   // Modbus has no closer code for a sound request that an interlock refuses.
   tank.obey(command) catch _ { fail Exception.device_failure }
 }
+
+// With or without `fill_gaps`, a write is refused for the same reason, or makes the same change.
+pub proof fn filling_keeps_writes(
+  plain: RegisterMap,
+  filled: RegisterMap,
+  before: Tank,
+  after: Tank,
+  start: u16,
+  words: [u16],
+) {
+  require filled.has_layout_of(plain)
+  claim filled.refusal(before, start, words) == plain.refusal(before, start, words)
+  claim filled.has_written(before, after, start, words)
+    == plain.has_written(before, after, start, words)
+}
