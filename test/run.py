@@ -2,7 +2,7 @@
 """Runs the built server over real sockets, with a Modbus client that shares none of its code.
 
 The map is the largest there can be: 1,000 inlets, 1,000 switches, and all 65,536 addresses of
-each of the four areas.
+each of the four areas. Then it runs again with some entries taken out, and `fill_gaps` on.
 """
 import json
 import os
@@ -11,6 +11,7 @@ import struct
 import subprocess
 import time
 from concurrent.futures import ThreadPoolExecutor
+from contextlib import contextmanager
 
 PORT = int(os.environ["PORT"])
 INLETS = 1000
@@ -130,12 +131,49 @@ def check_real_time(client):
     assert times[2] - times[1] - 0.1 <= seconds <= times[3] - times[0] + 0.1, (seconds, times)
 
 
-with open("map.json", "w") as file:
-    json.dump(largest_map(), file)
-command = [os.environ["PROGRAM"], "--listen", f"127.0.0.1:{PORT}", "--map", "map.json"]
-server = subprocess.Popen(command, stdout=subprocess.PIPE)
-try:
-    assert server.stdout.readline().startswith(b"listening on ")
+def is_kept(address):
+    """The gaps come before, between and after the entries, and one is longer than any block."""
+    return address % 6 in (2, 3) and not 30_000 <= address < 35_000
+
+
+def map_with_gaps():
+    whole = largest_map()
+    whole["plant"]["start"]["litres"] = 850
+    lists = ["holding", "input", "coils", "discrete"]
+    kept = {name: [entry for entry in whole[name] if is_kept(entry["address"])] for name in lists}
+    return {**whole, **kept, "fill_gaps": True}
+
+
+def check_blocks(client):
+    """Polls every address in long blocks. The tank holds 850 litres, which is 000C F850 in millilitres."""
+    for start in range(0, 65536, 124):
+        block = range(start, min(start + 124, 65536))
+        words = tuple([0x000C, 0xF850, 0xF850, 0x000C][address % 4] * is_kept(address) for address in block)
+        assert client.read(4, start, len(block)) == words
+    for start in range(0, 65536, 125):
+        assert not any(client.read(3, start, min(125, 65536 - start)))
+    for start in range(0, 65536, 2000):
+        block = range(start, min(start + 2000, 65536))
+        assert client.read_bits(1, start, len(block)) == [is_kept(a) and a > INLETS for a in block]
+        assert client.read_bits(2, start, len(block)) == [is_kept(a) and SWITCHES <= a < 2000 for a in block]
+
+
+@contextmanager
+def serving(map_file):
+    with open("map.json", "w") as file:
+        json.dump(map_file, file)
+    command = [os.environ["PROGRAM"], "--listen", f"127.0.0.1:{PORT}", "--map", "map.json"]
+    server = subprocess.Popen(command, stdout=subprocess.PIPE)
+    try:
+        assert server.stdout.readline().startswith(b"listening on ")
+        yield
+        server.terminate()
+        assert server.wait(10) == 0
+    finally:
+        server.kill()
+
+
+with serving(largest_map()):
     for start in range(0, 65536, 125):
         assert not any(Client().read(3, start, min(125, 65536 - start)))
     for start in range(2000, 65536, 2000):
@@ -152,7 +190,5 @@ try:
     check_real_time(Client())
     check_switches(Client())
 
-    server.terminate()
-    assert server.wait(10) == 0
-finally:
-    server.kill()
+with serving(map_with_gaps()):
+    check_blocks(Client())
