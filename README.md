@@ -65,6 +65,14 @@ An entry for a reading is a switch, and gives `on_at` and `off_at`: two differen
 
 The server exits with 2, and says which entry and why, if a point is unknown, two entries in a list share an address, two coils write the same point, or `reset.T` is in `discrete`. It does so too if `on`, `on_at` or `off_at` is out of range or on an entry that has no use for it, if a switch lacks a mark or has equal ones, or if there are too many switches. A coil and a holding register may write the same point.
 
+### Polling in blocks
+A read that takes in an unused address gets exception 2. For a driver that polls in blocks of a set size, put `"fill_gaps": true` at the map's top level, beside `plant`. It's false if left out, and anything but `true` or `false` makes the server exit with 2.
+
+With it on, an address that no entry of that list uses reads as 0, by functions 1 to 4. That goes for gaps before, between and after the entries, and for a list that's empty or left out. These still get exception 2:
+- a read that runs past 65535
+- a read that starts or ends in the middle of a two-register value, so keep those off the edges of your driver's blocks
+- a write that covers an unused address, even if it writes 0 there
+
 ## The tank
 It moves in ticks of 100 ms. In each, the drain runs, the inlets blend in by volume, the room draws heat off with a time constant of an hour, and the heater warms the liquid as if it were water. The probe lags behind the blend, with a time constant of a minute in still liquid and 3 seconds at the stirrer's full speed.
 
@@ -80,7 +88,7 @@ Functions 3 and 4 read registers, and 6 and 16 write them. Functions 1 and 2 rea
 | Exception | Why |
 |-|-|
 | 1 | It's some other function |
-| 2 | It covers an unmapped address or half of a two-register value, or writes a read-only point |
+| 2 | It runs past 65535, covers half of a two-register value, or writes a read-only point. Or it covers an unused address, and isn't a read with `fill_gaps` on |
 | 3 | It's malformed, or a value is out of range |
 | 4 | It turns the heater on or up when that's uncovered or will be by the next tick, turns on what a trip holds off, or resets a trip whose mark is still passed |
 
@@ -91,13 +99,14 @@ A write is judged as a whole, so one write can reset a trip and restart what it 
 - A request gets an exception just when the table above says so, and gets that one. Every other request is carried out, and working out a reply never panics.
 - A write that isn't acknowledged leaves the tank as it was. One that is gives each control that it covers the value that its words or its bit ask for, resets just the trips that it names, and changes nothing else.
 - Coils and registers are refused by the same interlocks. Writing back what a run of writable coils reads now is accepted, and changes no control or trip.
-- A read covers only whole values, and all of its words or bits show one state of the tank.
+- A read never covers half of a value, and all of its words or bits show one state of the tank. With `fill_gaps`, each unused address in it reads as 0.
+- A read that succeeds without `fill_gaps` gives the same words or bits with it. With it or without, a write gets the same exception or makes the same change.
 - Each bit reads as the table of bits says, and spare bits are 0. So a `ready` lamp is lit just when the interlocks would accept 100% for that control alone.
 - Each register holds its own point's value, with its entry's type, scaling and word order, and each trip has its own bit. The scaling is done in 64-bit floats, and the proof takes their rounding as it comes.
 - A header is accepted just if its protocol id and length are right, and a reply's frame has that header's transaction and unit.
 
 **The map:**
-- It has just the rows of its file. No entries overlap, no point is written by two coils or by two holding entries, and every value that a point can take fits its registers.
+- It has just the rows of its file, and fills gaps just if the file says so. No entries overlap, no point is written by two coils or by two holding entries, and every value that a point can take fits its registers.
 - Every `on` and every mark is in range and has a use, and there are at most 1,000 switches.
 - An entry is refused only for a reason that's given above or in NOTES.md.
 
@@ -119,6 +128,6 @@ A write is judged as a whole, so one write can reset a trip and restart what it 
 - that callers who act at once take turns, which rests on Stet's shared state
 - that the clock is real time, and that the task which ticks an idle tank does so
 
-The tests include a plain model of the tank with its registers and bits, and a run of the built server with the largest map and 100 callers.
+The tests include a plain model of the tank with its registers and bits, a run of the built server with the largest map and 100 callers, and another that polls every address of a map with gaps.
 
 The limits on `plant` are checked at run time, as the file is read. Nothing checks that `main` starts the task which ticks an idle tank. Without it, the first reply after a long quiet would be slow, and with hundreds of inlets the tank could fall too far behind to answer.
