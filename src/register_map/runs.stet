@@ -16,7 +16,7 @@ spec fn RegisterMap.is_in_whole_value(
 }
 
 // Whether each register of the run belongs to a value that lies wholly inside the run.
-pub spec fn RegisterMap.has_whole_values(self, area: Area, start: Int, count: Int) -> Bool {
+spec fn RegisterMap.has_whole_values(self, area: Area, start: Int, count: Int) -> Bool {
   every address in start..start + count { @is_in_whole_value(area, address, start, start + count) }
 }
 
