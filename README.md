@@ -43,7 +43,7 @@ Start from [maps/brine.json](maps/brine.json). Under `plant`, volumes are in lit
 | `level`, `volume` | Percent of the capacity, and litres | no |
 | `temperature`, `concentration` | °C and percent, at the probe | no |
 | `trips` | A bit for each latched trip, in a plain `uint16` | no |
-| `reset` | Write the bits of the trips to reset. It reads as 0 | yes |
+| `reset` | Write the bits of the trips to reset, in a plain `uint16`. It reads as 0 | yes |
 
 The server exits with 2, and says why, if an entry names no point, overlaps another or runs past 65535, if a type and scale can't show a point's whole range, or if two holding entries write the same point.
 
@@ -97,18 +97,18 @@ A write is judged as a whole, so one write can reset a trip and restart what it 
 ## What's proved
 **Requests,** for any map and any state of the tank, from the bytes of the request to those of the reply:
 - A request gets an exception just when the table above says so, and gets that one. Every other request is carried out, and working out a reply never panics.
-- A write that isn't acknowledged leaves the tank as it was. One that is gives each control that it covers the value that its words or its bit ask for, resets just the trips that it names, and changes nothing else.
-- Coils and registers are refused by the same interlocks. Writing back what a run of writable coils reads now is accepted, and changes no control or trip.
+- A write that gets an exception changes nothing. Any other write sets each control that it covers to the value asked for, resets just the trips that it names, and changes nothing else.
+- Coils and registers are refused by the same interlocks. Writing back what writable coils read now is accepted, and changes nothing. Writing back a register can move its control, since the reading is rounded.
 - A read never covers half of a value, and all of its words or bits show one state of the tank. With `fill_gaps`, each unused address in it reads as 0.
-- A read that succeeds without `fill_gaps` gives the same words or bits with it. With it or without, a write gets the same exception or makes the same change.
+- A read that succeeds without `fill_gaps` gives the same words or bits with it. The setting makes no difference to a write.
 - Each bit reads as the table of bits says, and spare bits are 0. So a `ready` lamp is lit just when the interlocks would accept 100% for that control alone.
-- Each register holds its own point's value, with its entry's type, scaling and word order, and each trip has its own bit. The scaling is done in 64-bit floats, and the proof takes their rounding as it comes.
-- A header is accepted just if its protocol id and length are right, and a reply's frame has that header's transaction and unit.
+- Each register holds its own point's value, with its entry's type, scaling and word order, and each trip has its own bit. The scaling is done in 64-bit floats, so a value that scales to exactly a half may round either way.
+- A frame is accepted just if its protocol id and length are right, and its reply has the same transaction and unit ids.
 
 **The map:**
 - It has just the rows of its file, and fills gaps just if the file says so. No entries overlap, no point is written by two coils or by two holding entries, and every value that a point can take fits its registers.
 - Every `on` and every mark is in range and has a use, and there are at most 1,000 switches.
-- An entry is refused only for a reason that's given above or in NOTES.md.
+- An entry is refused only for a reason that's given above or in NOTES.md. Judging that a type and scale can't show a range is only tested.
 
 **The tank:**
 - The heater is never on while it's uncovered.
@@ -116,17 +116,17 @@ A write is judged as a whole, so one write can reset a trip and restart what it 
 - Each tick changes the volume by just what the valves pass, as far as there's liquid and room, and the tank never overflows. What each valve passes is rounded to a billionth of a litre.
 - Each inlet blends in its own liquid by volume, to 16 decimal places of a degree or a percent for each inlet in each tick. The blend lies within the range of what was in the tank and what the open inlets bring.
 - The room, the heater and the probe move at the rates above, at every power and speed, to 16 decimal places in each tick.
-- Before a request is answered, the tank has run one tick for each 100 ms of the clock reading that it was given.
-- Every switch is judged by its marks at the start and after each of those ticks. A request that finds no tick due moves no switch.
+- When the tank catches up with the clock, it runs one tick for each 100 ms that's due. It does so before each request is answered.
+- Every switch is judged by its marks at the start and after each tick. A request that finds no tick due moves no switch.
 
-**Where the proofs stop.** These are only tested:
-- reading the map file's JSON, and that a file of sound rows loads as a whole
-- that a switch comes out the same over a whole run however often it's read, since the proofs take one tick or request at a time
+**Where the proofs stop.** They take one tick or one request at a time. These are only tested:
+- reading the map file's JSON, and that a file of sound entries loads as a whole
+- that what a write changes is kept for the next request
+- that the tank keeps to real time and loses none of it, whether it's polled often or left idle
+- that a switch comes out the same over a whole run, however often it's read
 - that the rounding of temperatures and concentrations doesn't add up as the ticks go by
-- the exact edges of each type's range, and which `float32` scales are too small to show anything
-- joining the parts in a connection: reading frames from the socket, passing on each reply, and closing after a minute of silence
+- reading frames from the socket, sending each reply, and closing after a minute of silence
 - that callers who act at once take turns, which rests on Stet's shared state
-- that the clock is real time, and that the task which ticks an idle tank does so
 
 The tests include a plain model of the tank with its registers and bits, a run of the built server with the largest map and 100 callers, and another that polls every address of a map with gaps.
 
