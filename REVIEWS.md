@@ -35,3 +35,26 @@ In a scratch copy, each of these slips left the claims of the changed function o
 - `Encoding.can_show` refuses every `float32`, or `Format.can_hold` stops a `uint16` at 255. Sound maps would be refused.
 
 README.md also says that a write that "isn't acknowledged" changes nothing. That's true of one that gets an exception. A write whose caller hangs up before the reply does take effect.
+
+## 2027-01-06, a second review, at 904b945
+One small bug. I looked where the review above didn't: requests to a moving tank, an empty tank, long pauses, troublesome callers and the command line. The code hasn't changed since, so that review's first bug is still open.
+
+### Bugs
+**1. A tank that has just been emptied goes on getting stronger and warmer.**
+- Input: the sample map as it is. Open the brine with `06 0001 03E8`. Two seconds later, shut it and open the drain with `10 0001 0002 04 0000 03E8`. A second later, shut the drain with `06 0002 0000`. Then poll `04 0000 0008`.
+- Right answer: the concentration holds still, and the temperature moves toward 20 °C. NOTES.md says that "an empty tank keeps showing its last concentration, and its temperature drifts to the room's".
+- What it did: with 0 litres and every valve shut, the concentration read 1.2%, then 10.2% after 30 seconds, and 15.6% after a minute. The temperature moved away from the room's, from 20.2 to 23.2 °C. A switch on `concentration` with `"on_at": 10` came on in the empty tank. With the stirrer at full speed, it read 23.2% after 10 seconds.
+- It happens if the tank is emptied before the readings have caught up with the blend. If the owner wants README.md's lag to go on in an empty tank, then it's the line in NOTES.md that's wrong.
+
+### For the owner to decide
+Each of these follows from a rule in NOTES.md, and could mislead someone who's trying a screen.
+- **Should a float that's too small to keep be refused?** It's acknowledged, and taken as 0. That's what a round number becomes if a screen has the wrong word order. From 850 litres with the heater at 100%, `10 0004 0002 04 0000 4248`, which is 50 with its words swapped, is acknowledged and turns the heater off. So is `999A 4205`, which is 33.4 swapped, though that's a number just below 0. In an empty tank they're acknowledged too, so the screen seems to have got past the interlock.
+- **Should a scale that leaves a register only two values be refused?** `level` as a `uint16` with `"scale": 0.01` loads with no warning, and reads 0 at 49% full. So does `volume` with 0.001. It's an easy slip for someone whose screen gives scales the other way round, as value = register × scale.
+- **Should a tank whose drain outruns its inlets read as empty?** On the sample map, `0F 0000 0003 01 05` opens 600 litres a minute in and 900 out. The tank then holds 1 litre, so an "empty" switch on `volume`, with `"on_at": 0` and `"off_at": 0.5`, reads 0.
+- **Is an overheat trip at a reading 25 degrees below its mark wanted?** On the sample map from 200 litres, `05 0004 FF00` with no stirrer trips after 139 seconds. The temperature reads 59.9 °C, against a mark of 85, so a screen's warning at 80 wouldn't come first.
+
+### What I tried, and found nothing
+- **Requests to a moving tank:** 120 random plants with 60 switches each, run in real time against a model that kept step with each tick. That made about 36,000 ticks, 20,000 writes of registers and coils, 700 trips and 19,000 changes of a switch. One run differed, from my model's own rounding, and agreed once I'd mended that.
+- **A long pause:** a process with 1,000 open inlets and 1,000 switches, stopped for seven minutes. It answered a waiting request in 0.3 seconds, and had lost no liquid.
+- **Callers:** one that sent 240,000 requests before it read a reply, 20,000 that hung up partway through a write, 40,000 pipelined reads of 2,000 switches and lamps beside other callers, more silent callers than there were file descriptors, a write whose data looks like HTTP, and junk while nobody read the log.
+- **Starting and stopping:** IPv6, a host name, a port in use, bad options, a map from a pipe or with an odd name, a folder for a map, a map overwritten while in use, values at and past the limits on `plant`, and SIGINT in the middle of a frame.
