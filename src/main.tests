@@ -514,3 +514,44 @@ test "a write to a gap in the coils is refused, and changes nothing" with scenar
     exchange("01 0000 0009", "01 02 00 00")
   })
 }
+
+// The readings are given to four places.
+fn expect_readings(words: [u16], litres: Int, concentration: F64, celsius: F64) {
+  expect millilitres_in(words[1..3]) == 1000 * litres
+  expect F64(float_of(words[6], words[5])).is_near(concentration, 5e-5)
+  expect F64(float_of(words[3], words[4])).is_near(celsius, 5e-5)
+}
+
+// Runs the brine for 20 ticks, drains it, and leaves the tank empty and stirred for 600 more. The
+// scenario gets the readings of the last litre. Each request takes a tick, on top of the waits.
+fn with_emptied_tank(scenario: fn([u16])) {
+  added = `{"address": 10, "point": "concentration", "on_at": 10, "off_at": 5},`
+  with_map(brine_map.replace(`"discrete": [`, `"discrete": [` + added), () => {
+    expect ask("b", hex("06 0001 03E8")) == hex("06 0001 03E8")
+    wait(1.9s)
+    write("b", 1, [0, 1000])
+    wait(500ms)
+    last_litre = read("b", input, 0, 7)
+    write("b", 2, [0, 1000])
+    wait(59.9s)
+    scenario(last_litre)
+  })
+}
+
+test "an empty tank keeps its concentration, and cools toward the room" with scenarios {
+  with_emptied_tank(last_litre => {
+    expect_readings(last_litre, litres: 1, concentration: 1.0186, celsius: 20.2122)
+    empty = read("a", input, 0, 7)
+    expect_readings(empty, litres: 0, concentration: 1.0186, celsius: 20.2087)
+    expect empty[5..] == last_litre[5..]
+    exchange("02 000A 0001", "02 01 00")
+  })
+}
+
+test "the readings of a tank that's filled again go on from where they stood" with scenarios {
+  with_emptied_tank(_ => {
+    exchange("06 0000 03E8", "06 0000 03E8")
+    wait(2.9s)
+    expect_readings(read("a", input, 0, 7), litres: 30, concentration: 0.3684, celsius: 16.8846)
+  })
+}
