@@ -200,9 +200,14 @@ fn Model.tick(edit self) {
     @brine = 0
   }
 
-  per_second = (1 - @stirrer) / 60 + @stirrer / 3
-  @probe_celsius += (@celsius - @probe_celsius) * 0.1 * per_second
-  @probe_concentration += (@concentration - @probe_concentration) * 0.1 * per_second
+  if @litres == 0 {
+    @probe_celsius += (20 - @probe_celsius) * 0.1 / 3600
+  } else {
+    per_second = (1 - @stirrer) / 60 + @stirrer / 3
+    @probe_celsius += (@celsius - @probe_celsius) * 0.1 * per_second
+    @probe_concentration += (@concentration - @probe_concentration) * 0.1 * per_second
+  }
+
   @judge_switches()
 }
 

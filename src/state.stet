@@ -44,6 +44,13 @@ fn State.tick(edit self) {
   claim if succeeds { Tank.tick.calls.size == 1 }
   claim switches.have_followed(@bit_map.switches, @tank, old @switches_on, @switches_on)
 
+  // An empty tank raises no alarm for liquid that isn't there, and clears none.
+  claim every switch in @bit_map.switches {
+    if @tank.liquid.litres == 0 and switch.reading is :concentration {
+      @switches_on.has(switch) == (old @switches_on).has(switch)
+    }
+  }
+
   @tank.tick()
   switches.judge(@bit_map.switches, @tank, edit @switches_on)
 }

@@ -272,8 +272,14 @@ pub fn Tank.tick(edit self) {
         }
   }
 
-  // The probe follows the new blend, as fast as the stirrer is set.
-  claim @probe.has_followed(old @probe, @liquid, old @controls.stirrer)
+  // The probe follows the new blend, as fast as the stirrer is set. With none, it has only the
+  // room.
+  claim if @liquid.litres > 0 {
+    @probe.has_followed(old @probe, @liquid, old @controls.stirrer)
+  } else {
+    @probe.concentration == old @probe.concentration
+      and is_part_way(@probe.celsius, old @probe.celsius, @plant.room_celsius, 1, 36_000)
+  }
 
   var liquid = after_flow(@plant, @controls, @liquid)
   liquid.celsius = move_toward(liquid.celsius, @plant.room_celsius, 1, cooling_ticks)

@@ -319,8 +319,13 @@ test "rounding doesn't add up to a billionth in a minute, whatever the sizes" (
       blend.celsius = (blend.celsius + kilojoules / (4.186 * F64(litres))).clamp(0, 100)
     }
 
-    speed = F64(stirrer) / 100
-    probe.move_toward(blend, 0.1 * ((1 - speed) / 60 + speed / 3))
+    if litres == 0 {
+      probe.celsius += (F64(room) - probe.celsius) * 0.1 / 3600
+    } else {
+      speed = F64(stirrer) / 100
+      probe.move_toward(blend, 0.1 * ((1 - speed) / 60 + speed / 3))
+    }
+
     tank.tick()
   }
 
