@@ -15,6 +15,7 @@
 9. A switch shows the same however often or seldom I read it.
 10. A request that succeeds without `fill_gaps` gets the same answer with it.
 11. `fill_gaps` changes no write, and a map without it refuses every read that covers an unused address.
+12. While the tank is empty, its concentration holds still, and its temperature never moves away from the room's.
 
 ## Other rules
 - Every unit id is answered, and they all reach the same tank.
@@ -24,7 +25,7 @@
 - A `ready` lamp speaks for a write of 100%, and not for the control's coil. So with the heater at part power and about to be uncovered, `ready.heater` is out, though writing 1 to its coil is accepted and changes nothing.
 - Every control starts at 0. A tank that starts at or past its high-level or overheat mark starts tripped.
 - A reset turns nothing back on. Resetting a trip that isn't latched is accepted and does nothing, and a `reset` above 7 is out of range.
-- The overheat trip goes by the liquid and not the probe, so an unstirred tank can trip while it reads cooler than the mark. A hot inlet can trip it too.
+- The overheat trip goes by the liquid and not the probe, so an unstirred tank can trip while it reads cooler than the mark. A hot inlet can trip it too. In an empty tank it goes by the last liquid, which goes on cooling as if it were there.
 - Between off and full speed, the rate at which the probe catches up rises in a straight line with the stirrer's speed.
 - Temperatures and concentrations are kept to 16 decimal places and read to nine. Other values, and every switch's marks, are kept to nine. A map file that gives more places than are kept is refused.
 - Writing what 0 or 100% reads as means exactly that, even if the scaling rounds it.
@@ -36,4 +37,4 @@
 - The drain runs before the inlets, so while it outruns them the tank shows one tick's inflow and not 0.
 - What a valve passes in a tick is rounded to a billionth of a litre. So 10 microlitres a minute runs 2% fast, and flows that balance on paper may not quite: with two inlets of 200 against a drain of 400, the heater is refused at exactly `covered_litres`.
 - Flows don't depend on the level. In the tick that fills the tank to its capacity, the inlets that are listed first get the room that's left.
-- An empty tank keeps showing its last concentration, and its temperature drifts to the room's. The heater stops at 100 °C, and nothing boils away.
+- The heater stops at 100 °C, and nothing boils away.

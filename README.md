@@ -76,6 +76,8 @@ With it on, an address that no entry of that list uses reads as 0, by functions 
 ## The tank
 It moves in ticks of 100 ms. In each, the drain runs, the inlets blend in by volume, the room draws heat off with a time constant of an hour, and the heater warms the liquid as if it were water. The probe lags behind the blend, with a time constant of a minute in still liquid and 3 seconds at the stirrer's full speed.
 
+In a tick that ends with exactly 0 litres, the concentration that's shown stays as it was. The temperature that's shown moves toward the room's, with the room's time constant, whatever the stirrer does. Once there's liquid again, both go on from where they stand, with the usual lag.
+
 | Trip | Bit | Latches when | Sets to 0 |
 |-|-|-|-|
 | High level | 1 | The volume reaches `high_level_litres` | Every inlet |
@@ -116,6 +118,7 @@ A write is judged as a whole, so one write can reset a trip and restart what it 
 - Each tick changes the volume by just what the valves pass, as far as there's liquid and room, and the tank never overflows. What each valve passes is rounded to a billionth of a litre.
 - Each inlet blends in its own liquid by volume, to 16 decimal places of a degree or a percent for each inlet in each tick. The blend lies within the range of what was in the tank and what the open inlets bring.
 - The room, the heater and the probe move at the rates above, at every power and speed, to 16 decimal places in each tick.
+- A tick that leaves the tank empty doesn't move its concentration or a switch on that, and moves its temperature only toward the room's.
 - When the tank catches up with the clock, it runs one tick for each 100 ms that's due. It does so before each request is answered.
 - Every switch is judged by its marks at the start and after each tick. A request that finds no tick due moves no switch.
 

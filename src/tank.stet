@@ -290,7 +290,12 @@ pub fn Tank.tick(edit self) {
   }
 
   @liquid = liquid
-  @probe.follow(liquid, @controls.stirrer)
+  if liquid.litres > 0 {
+    @probe.follow(liquid, @controls.stirrer)
+  } else {
+    @probe.celsius = move_toward(@probe.celsius, @plant.room_celsius, 1, cooling_ticks)
+  }
+
   latch_trips(@plant, liquid, edit @controls, edit @trips)
 }
 
