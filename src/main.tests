@@ -555,3 +555,58 @@ test "the readings of a tank that's filled again go on from where they stood" wi
     expect_readings(read("a", input, 0, 7), litres: 30, concentration: 0.3684, celsius: 16.8846)
   })
 }
+
+// The water's coil opens it this far, and input register 8 shows its opening in hundredths.
+fn map_with_water_on(percent: Str) -> List<u8> {
+  added = `{"address": 8, "point": "inlet.water", "type": "uint16", "scale": 100},`
+  brine_map
+    .replace(`"inlet.water"}`, `"inlet.water", "on": ` + percent + "}")
+    .replace(`"input": [`, `"input": [` + added)
+}
+
+test "writing back a coarse register doesn't move its valve" with scenarios {
+  water = `"inlet.water", "type": "uint16", "scale": `
+  with_map(map_with_water_on("12.5").replace(water + "10}", water + "1}"), () => {
+    exchange("05 0000 FF00", "05 0000 FF00")
+    exchange("03 0000 0004", "03 08 000D 0000 0000 0000")
+    exchange("10 0000 0004 08 000D 0000 0000 01F4", "10 0000 0004")
+    exchange("04 0008 0001", "04 02 04E2")
+    exchange("06 0000 000D", "06 0000 000D")
+    exchange("04 0008 0001", "04 02 04E2")
+
+    exchange("06 0000 000E", "06 0000 000E")
+    exchange("06 0000 000D", "06 0000 000D")
+    exchange("04 0008 0001", "04 02 0514")
+  })
+}
+
+test "writing back the heater's own reading doesn't count as turning it up" with scenarios {
+  map = brine_map
+    .replace(`"litres": 0`, `"litres": 201`)
+    .replace(`"heater"}`, `"heater", "on": 33.4}`)
+  with_map(map, () => {
+    exchange("05 0004 FF00", "05 0004 FF00")
+    exchange("03 0002 0004", "03 08 0000 0000 4205 999A")
+    exchange("10 0002 0004 08 03E8 0000 4205 999B", "90 04")
+    exchange("10 0002 0004 08 03E8 0000 4205 999A", "10 0002 0004")
+    exchange("04 0007 0001", "04 02 0002")
+  })
+}
+
+test "writing back what reads as 0% shuts the valve" with scenarios {
+  with_map(map_with_water_on("0.04"), () => {
+    exchange("05 0000 FF00", "05 0000 FF00")
+    exchange("03 0000 0001", "03 02 0000")
+    exchange("06 0000 0000", "06 0000 0000")
+    exchange("01 0000 0001", "01 01 00")
+  })
+}
+
+test "writing back what reads as 100% opens the valve fully" with scenarios {
+  with_map(map_with_water_on("99.96"), () => {
+    exchange("05 0000 FF00", "05 0000 FF00")
+    exchange("03 0000 0001", "03 02 03E8")
+    exchange("06 0000 03E8", "06 0000 03E8")
+    exchange("04 0008 0001", "04 02 2710")
+  })
+}
