@@ -30,6 +30,16 @@ pub spec fn Encoding.shows(self, value: Amount, words: [u16]) -> Bool {
   words.size == @format.word_count and @format.stands_for(@bits_in(words), wanted)
 }
 
+// Whether the words are the number that the value reads as. A float's 0 and -0 are one number.
+pub spec fn Encoding.reads_as(self, value: Amount, words: [u16]) -> Bool {
+  @encode(value) is some(shown) and @number_in(shown) == @number_in(words)
+}
+
+spec fn Encoding.number_in(self, words: [u16]) -> F64 {
+  bits = @bits_in(words)
+  if @format is :float32 { F64(F32.from_bits(u32(bits))) } else { F64(@format.count_in(bits)) }
+}
+
 spec fn Encoding.bits_in(self, words: [u16]) -> Int {
   match (words, @word_order) {
     ([high, low], :high_first) | ([low, high], :low_first) => 65_536 * high + low

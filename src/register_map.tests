@@ -1,6 +1,8 @@
+import ./encoding { Format, WordOrder }
 import ./plant { Inlet }
 import ./samples { plant_holding, sample_map }
 import ./tank { Controls }
+import ./units { Percent }
 
 test "a read gives each point in its own encoding" {
   tank = Tank(plant_holding(925.5))
@@ -129,4 +131,44 @@ test "a read fills just the gaps, and only if it's asked to" {
       }
     }
   }
+}
+
+data Scaling { format: Format, word_order: WordOrder, hundredths: i16, offset_tenths: i16 }
+
+// A map with just the stirrer, at holding register 0. It's none if that can't show the range.
+fn stirrer_map(scaling: Scaling) -> RegisterMap? {
+  encoding = Encoding {
+    format: scaling.format,
+    word_order: scaling.word_order,
+    scale: F64(scaling.hundredths) / 100,
+    offset: F64(scaling.offset_tenths) / 10,
+  }
+
+  var map = RegisterMap(plant_holding(0))
+  map.add(:holding, 0, Entry { point: :control(:stirrer), encoding }) catch :cannot_show {
+    return none
+  }
+
+  map
+}
+
+fn tank_stirred_at(speed: Percent) -> Tank {
+  var tank = Tank(plant_holding(0))
+  tank.obey(Command { settings: Map.of_pairs([(Control.stirrer, speed)]) })
+  tank
+}
+
+test "writing back any type leaves the control as it is, unless it reads as an end" (
+  scaling: Scaling,
+  speed: Percent,
+) {
+  map = stirrer_map(scaling) else return
+  count = scaling.format.word_count
+  var tank = tank_stirred_at(speed)
+  words = map.read(tank, :holding, 0, count)
+  map.write(edit tank, 0, words)
+
+  ends: List<Percent> = [0, 100]
+  end_shown = ends.first_where(end => map.read(tank_stirred_at(end), :holding, 0, count) == words)
+  expect tank.controls.stirrer == (end_shown else speed)
 }

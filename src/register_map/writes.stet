@@ -146,6 +146,31 @@ pub spec fn RegisterMap.has_written(
     and after.probe == before.probe
 }
 
+// Whether the write gives the control the number that `value` reads as in its registers.
+spec fn RegisterMap.sends(self, control: Control, value: Amount, start: Int, words: [u16]) -> Bool {
+  @offset_of(:control(control), start, words.size) is some(offset)
+    and @entries.get((:holding, start + offset)) is some(entry)
+    and offset + entry.size() <= words.size
+    and entry.encoding.reads_as(value, words[offset..offset + entry.size()])
+}
+
+// Whether the write gives the control what a read would show now, and that isn't 0 or 100% unless
+// the control is exactly there.
+spec fn RegisterMap.writes_back(
+  self,
+  tank: Tank,
+  control: Control,
+  start: Int,
+  words: [u16],
+) -> Bool {
+  tank.controls.has(control)
+    and @offset_of(:control(control), start, words.size) is some(offset)
+    and @entries.get((:holding, start + offset)) is some(entry)
+    and entry.shows(tank, words, offset)
+    and (tank.controls.get(control) == 0 or not @sends(control, 0, start, words))
+    and (tank.controls.get(control) == 100 or not @sends(control, 100, start, words))
+}
+
 // The tank obeys or refuses the write's command as a whole.
 pub fn RegisterMap.write(self, edit tank: Tank, start: u16, words: [u16]) fails Exception {
   require @is_for(tank.plant)
@@ -158,6 +183,18 @@ pub fn RegisterMap.write(self, edit tank: Tank, start: u16, words: [u16]) fails 
 
   claim if fails { identical(tank, old tank) }
   claim if succeeds { @has_written(old tank, tank, start, words) }
+
+  // A control that's written back stays exactly as it is, whatever else the write does.
+  claim every control: Control {
+    if @writes_back(old tank, control, start, words) {
+      tank.controls.get(control) == (old tank).controls.get(control)
+    }
+  }
+
+  // Writing back the heater isn't turning it up, so only a trip can then stand in the way.
+  claim if @writes_back(old tank, :heater, start, words) and (old tank).trips.is_empty() {
+    never fails :device_failure
+  }
 
   command = @command(start, words)
 
