@@ -16,6 +16,7 @@
 10. A request that succeeds without `fill_gaps` gets the same answer with it.
 11. `fill_gaps` changes no write, and a map without it refuses every read that covers an unused address.
 12. While the tank is empty, its concentration holds still, and its temperature never moves away from the room's.
+13. Writing back what a control's registers read now leaves it as it is, unless they read as 0 or 100%.
 
 ## Other rules
 - Every unit id is answered, and they all reach the same tank.
@@ -28,7 +29,6 @@
 - The overheat trip goes by the liquid and not the probe, so an unstirred tank can trip while it reads cooler than the mark. A hot inlet can trip it too. In an empty tank it goes by the last liquid, which goes on cooling as if it were there.
 - Between off and full speed, the rate at which the probe catches up rises in a straight line with the stirrer's speed.
 - Temperatures and concentrations are kept to 16 decimal places and read to nine. Other values, and every switch's marks, are kept to nine. A map file that gives more places than are kept is refused.
-- Writing what 0 or 100% reads as means exactly that, even if the scaling rounds it.
 - An entry whose 0 and top would read as the same number counts as not showing its range.
 - A point can be shown in any number of entries, but `reset` can't be an input register.
 - `on` has a use only on a control in `coils`, so it's refused on one in `discrete`.

@@ -32,12 +32,18 @@ pub spec fn Encoding.shows(self, value: Amount, words: [u16]) -> Bool {
 
 // Whether the words are the number that the value reads as. A float's 0 and -0 are one number.
 pub spec fn Encoding.reads_as(self, value: Amount, words: [u16]) -> Bool {
-  @encode(value) is some(shown) and @number_in(shown) == @number_in(words)
-}
+  opaque
 
-spec fn Encoding.number_in(self, words: [u16]) -> F64 {
-  bits = @bits_in(words)
-  if @format is :float32 { F64(F32.from_bits(u32(bits))) } else { F64(@format.count_in(bits)) }
+  claim if @can_hold(value) and @shows(value, words) { result } by {
+    unfold @format.stands_for(@bits_in(words), @scaled(value))
+  }
+
+  @can_hold(value)
+    and if @format is :float32 {
+      F64(F32.from_bits(u32(@bits_in(words)))) == F64(F32(@scaled(value)))
+    } else {
+      @format.stands_for(@bits_in(words), @scaled(value))
+    }
 }
 
 spec fn Encoding.bits_in(self, words: [u16]) -> Int {
@@ -129,16 +135,20 @@ proof fn scaling_keeps_order(value: F64, top: F64, scale: F64, offset: F64) {
     or top * scale + offset <= value * scale + offset <= 0.0 * scale + offset
 }
 
-// Returns none unless the words stand for a value from 0 to `top`.
-pub fn Encoding.decode(self, words: [u16], top: Amount) -> Amount? {
-  require words.size == @format.word_count, top >= 0
+// What writing the words asks of a point that's now at `current`. Returns none unless that's a
+// value from 0 to `top`.
+pub fn Encoding.decode(self, words: [u16], top: Amount, current: Amount) -> Amount? {
+  require words.size == @format.word_count, 0 <= current <= top
   claim if result is some(value) { 0 <= value <= top }
-  claim if @encode(0) is some(shown) and shown == words { result == 0 }
-  claim if @encode(top) is some(shown) and shown == words and @encode(0) != shown { result == top }
   claim never panics
+  claim if @reads_as(0, words) { result == 0 }
+  claim if @reads_as(top, words) and not @reads_as(0, words) { result == top }
 
-  // Any other words are scaled back to the nearest billionth, and accepted if that's in range.
-  claim if not [0, top].any(end => @encode(end) is some(shown) and shown == words) {
+  spec is_end = @reads_as(0, words) or @reads_as(top, words)
+  claim if @reads_as(current, words) and not is_end { result == current }
+
+  // Any other number is scaled back to the nearest billionth, and accepted if that's in range.
+  claim if not @reads_as(current, words) and not is_end {
     number = @format.from_bits(u32(@bits_in(words)))
     match ((number - @offset) / @scale * 1e9).round_half_even().to_int() {
       some(billionths) if 0 <= billionths <= top.units => result == Amount.units(billionths)
@@ -146,20 +156,32 @@ pub fn Encoding.decode(self, words: [u16], top: Amount) -> Amount? {
     }
   }
 
-  // An end of the range may be rounded in its registers. Writing back what "off" reads as still has
-  // to mean off, and not slightly on or out of range.
-  for end in [0, top] {
-    if @encode(end) is some(shown) and shown == words { return end }
+  // A value may be rounded in its registers, and writing it back mustn't move it. The ends come
+  // first, so that what "off" reads as always means off, and not slightly on or out of range.
+  for known in [0, top, current] {
+    if @is_number_for(known, words) { return known }
   }
 
-  bits = match (words, @word_order) {
-    ([high, low], :high_first) | ([low, high], :low_first) => (u32(high) << 16) | u32(low)
-    else => u32(words[0])
-  }
-
-  billionths = (@format.from_bits(bits) - @offset) / @scale * 1e9
+  billionths = (@number_in(words) - @offset) / @scale * 1e9
   value = Amount.units(try billionths.round_half_even().to_int())
   if 0 <= value <= top { value } else { none }
+}
+
+fn Encoding.is_number_for(self, value: Amount, words: [u16]) -> Bool {
+  require words.size == @format.word_count
+  claim result == @reads_as(value, words)
+
+  @can_hold(value) and @shown_number(value) == @number_in(words)
+}
+
+fn Encoding.number_in(self, words: [u16]) -> F64 {
+  require words.size == @format.word_count
+  claim identical(result, @format.from_bits(u32(@bits_in(words))))
+
+  @format.from_bits(match (words, @word_order) {
+    ([high, low], :high_first) | ([low, high], :low_first) => (u32(high) << 16) | u32(low)
+    else => u32(words[0])
+  })
 }
 
 // Whether the number is in the format's range once it's rounded. Halves round away from 0.

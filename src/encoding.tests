@@ -16,7 +16,7 @@ test "known values have known registers, both ways" {
   ]
   for (encoding, value, registers) in cases {
     expect encoding.encode(value) == registers
-    expect encoding.decode(registers, 100) == value
+    expect encoding.decode(registers, 100, current: 0) == value
   }
 }
 
@@ -41,18 +41,24 @@ test "each integer type holds its lowest and highest count, and nothing past the
 }
 
 test "what's out of range or not a number doesn't decode" {
-  expect Encoding { format: :uint16, scale: 10 }.decode([1001], 100) is none
-  expect Encoding { format: :int16 }.decode([0xFFFF], 100) is none
+  expect Encoding { format: :uint16, scale: 10 }.decode([1001], 100, current: 0) is none
+  expect Encoding { format: :int16 }.decode([0xFFFF], 100, current: 0) is none
 
   // These are NaN, infinity, a huge float, -1 and 101.
   high: u16 = each(0x7FC0, 0x7F80, 0x7F7F, 0xBF80, 0x42CA)
-  expect Encoding { format: :float32 }.decode([high, 0], 100) is none
+  expect Encoding { format: :float32 }.decode([high, 0], 100, current: 0) is none
 }
 
 test "the ends of the range write back exactly, even when they're rounded" {
   encoding = Encoding { format: each(Format.all), scale: 2.5551, offset: each(0.4, 0.6) }
   end: Amount = each(0, 100)
-  expect encoding.decode(encoding.encode(end) else panic("it fits"), 100) == end
+  expect encoding.decode(encoding.encode(end) else panic("it fits"), 100, current: 0) == end
+}
+
+test "a value that reads as -0 reads as 0, so writing it back means off" {
+  encoding = Encoding { format: :float32, scale: -1e-40 }
+  expect encoding.encode(0) == words([0, 0]) and encoding.encode(0.000_001) == words([0x8000, 0])
+  expect encoding.decode([0x8000, 0], 100, current: 0.000_001) == 0
 }
 
 test "an encoding can show a range only if both ends fit and differ" {
@@ -85,13 +91,15 @@ test "whatever is read can be written back, and then reads the same" (
   encoding = Encoding { format, word_order, scale: F64(scale) / 100, offset: F64(offset) / 10 }
   if not encoding.can_show(100) { return }
   shown = encoding.encode(value) else panic("it fits")
-  expect encoding.encode(encoding.decode(shown, 100) else panic("it was refused")) == shown
+  expect encoding.encode(encoding.decode(shown, 100, current: 0) else panic("it was refused"))
+    == shown
 }
 
 test "so can floats whose steps are near the last decimal place" {
   encoding = Encoding { format: :float32, scale: each(0.07, 3.0, 276.48) }
   for billionths in 1..40_000_000 by 1013 {
     shown = encoding.encode(Amount.units(billionths)) else panic("it fits")
-    expect encoding.encode(encoding.decode(shown, 100) else panic("it was refused")) == shown
+    expect encoding.encode(encoding.decode(shown, 100, current: 0) else panic("it was refused"))
+      == shown
   }
 }

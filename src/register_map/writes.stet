@@ -14,15 +14,18 @@ proof fn writable_at(map: RegisterMap, start: Int, count: Int, offset: Int) {
 }
 
 // What a write's words from `offset` on decode to, if a value starts there and they're in range.
-spec fn RegisterMap.value_at(self, start: Int, words: [u16], offset: Int) -> Amount? {
+spec fn RegisterMap.value_at(self, tank: Tank, start: Int, words: [u16], offset: Int) -> Amount? {
   entry = try @entries.get((:holding, start + offset))
-  if not (0 <= offset <= words.size - entry.size()) { return none }
-  entry.encoding.decode(words[offset..offset + entry.size()], entry.point.top(@plant))
+  if not (0 <= offset <= words.size - entry.size() and @is_for(tank.plant)) { return none }
+  own_words = words[offset..offset + entry.size()]
+  entry.encoding.decode(own_words, entry.point.top(@plant), entry.point.value(tank))
 }
 
-spec fn RegisterMap.are_in_range(self, start: Int, words: [u16]) -> Bool {
+spec fn RegisterMap.are_in_range(self, tank: Tank, start: Int, words: [u16]) -> Bool {
   every offset in 0..words.size {
-    if @entries.has((:holding, start + offset)) { @value_at(start, words, offset) is not none }
+    if @entries.has((:holding, start + offset)) {
+      @value_at(tank, start, words, offset) is not none
+    }
   }
 }
 
@@ -38,12 +41,13 @@ spec fn RegisterMap.resets(self, trip: Trip, start: Int, words: [u16]) -> Bool {
 }
 
 // Gathers all of a write's words into one command.
-fn RegisterMap.command(self, start: u16, words: [u16]) -> Command fails Exception {
+fn RegisterMap.command(self, tank: Tank, start: u16, words: [u16]) -> Command fails Exception {
+  require @is_for(tank.plant)
   claim never panics
   claim terminates
   claim if not @can_write(start, words.size) {
     fails :illegal_address
-  } else if not @are_in_range(start, words) {
+  } else if not @are_in_range(tank, start, words) {
     fails :illegal_value
   } else {
     succeeds
@@ -54,7 +58,7 @@ fn RegisterMap.command(self, start: u16, words: [u16]) -> Command fails Exceptio
     every control: Control {
       match @offset_of(:control(control), start, words.size) {
         some(offset) => result.settings.get(control) is some(setting)
-          and @value_at(start, words, offset) == setting
+          and @value_at(tank, start, words, offset) == setting
         none => not result.settings.has(control)
       }
     }
@@ -78,11 +82,11 @@ fn RegisterMap.command(self, start: u16, words: [u16]) -> Command fails Exceptio
   for at, slot in slots {
     spec done = end_of(slots, at)
 
-    invariant every i in 0..at { @value_at(start, words, slots[i].offset) is not none }
+    invariant every i in 0..at { @value_at(tank, start, words, slots[i].offset) is not none }
     invariant every control: Control {
       match @offset_of(:control(control), start, done) {
         some(offset) => command.settings.get(control) is some(setting)
-          and @value_at(start, words, offset) == setting
+          and @value_at(tank, start, words, offset) == setting
         none => not command.settings.has(control)
       }
     }
@@ -96,7 +100,8 @@ fn RegisterMap.command(self, start: u16, words: [u16]) -> Command fails Exceptio
 
     Entry { point, encoding } = slot.entry
     own_words = words[slot.offset..slot.offset + slot.entry.size()]
-    value = encoding.decode(own_words, point.top(@plant)) else fail Exception.illegal_value
+    value = encoding.decode(own_words, point.top(@plant), point.value(tank))
+      else fail Exception.illegal_value
     match point {
       :control(control) => command.settings[control] = value
       :reset => command.resets = points.trips_in(own_words[0])
@@ -110,8 +115,10 @@ fn RegisterMap.command(self, start: u16, words: [u16]) -> Command fails Exceptio
 // Why a write has to be refused: for its addresses, then its values, and then the interlocks.
 pub spec fn RegisterMap.refusal(self, tank: Tank, start: u16, words: [u16]) -> Exception? {
   if not @can_write(start, words.size) { return :illegal_address }
-  if not @are_in_range(start, words) { return :illegal_value }
-  if @command(start, words) returns command and tank.forbids(command) {
+  if not @are_in_range(tank, start, words) { return :illegal_value }
+  if @is_for(tank.plant)
+      and @command(tank, start, words) returns command
+      and tank.forbids(command) {
     :device_failure
   } else {
     none
@@ -129,7 +136,7 @@ pub spec fn RegisterMap.has_written(
   controls_follow = every control: Control {
     if before.controls.has(control) and after.controls.has(control) {
       match @offset_of(:control(control), start, words.size) {
-        some(offset) => @value_at(start, words, offset) == after.controls.get(control)
+        some(offset) => @value_at(before, start, words, offset) == after.controls.get(control)
         none => after.controls.get(control) == before.controls.get(control)
       }
     }
@@ -196,7 +203,7 @@ pub fn RegisterMap.write(self, edit tank: Tank, start: u16, words: [u16]) fails 
     never fails :device_failure
   }
 
-  command = @command(start, words)
+  command = @command(tank, start, words)
 
   // Modbus has no closer code for a sound request that an interlock refuses.
   tank.obey(command) catch _ { fail Exception.device_failure }
