@@ -610,3 +610,31 @@ test "writing back what reads as 100% opens the valve fully" with scenarios {
     exchange("04 0008 0001", "04 02 2710")
   })
 }
+
+test "a float with its words swapped doesn't turn the heater off" with scenarios {
+  with_litres(850, () => {
+    exchange("05 0004 FF00", "05 0004 FF00")
+    exchange("10 0004 0002 04 0000 4248", "90 03")
+    exchange("10 0004 0002 04 999A 4205", "90 03")
+    exchange("10 0003 0003 06 01F4 0000 4248", "90 03")
+    exchange("03 0003 0003", "03 06 0000 42C8 0000")
+  })
+}
+
+test "no whole percent with its words swapped seems to get past the interlock" with scenarios {
+  with_server(() => {
+    for percent in 1..=100 {
+      bits = F32(percent).bits()
+      expect ask("a", write_request(4, [u16.wrap(bits), u16(bits >> 16)])) == [0x90, 3]
+    }
+  })
+}
+
+test "a millionth of a percent is on, and -0 is off" with scenarios {
+  with_litres(850, () => {
+    exchange("10 0004 0002 04 3586 37BD", "10 0004 0002")
+    exchange("01 0004 0001", "01 01 01")
+    exchange("10 0004 0002 04 8000 0000", "10 0004 0002")
+    exchange("01 0004 0001", "01 01 00")
+  })
+}
