@@ -191,6 +191,16 @@ pub fn RegisterMap.write(self, edit tank: Tank, start: u16, words: [u16]) fails 
   claim if fails { identical(tank, old tank) }
   claim if succeeds { @has_written(old tank, tank, start, words) }
 
+  // An acknowledged write puts a control at 0 just if it sends the number that 0% reads as.
+  claim if succeeds {
+    every control: Control {
+      if tank.controls.has(control)
+          and @offset_of(:control(control), start, words.size) is not none {
+        (tank.controls.get(control) == 0) == @sends(control, 0, start, words)
+      }
+    }
+  }
+
   // A control that's written back stays exactly as it is, whatever else the write does.
   claim every control: Control {
     if @writes_back(old tank, control, start, words) {
