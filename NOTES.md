@@ -17,6 +17,7 @@
 11. `fill_gaps` changes no write, and a map without it refuses every read that covers an unused address.
 12. While the tank is empty, its concentration holds still, and its temperature never moves away from the room's.
 13. Writing back what a control's registers read now leaves it as it is, unless they read as 0 or 100%.
+14. A write of registers sets a control to 0 only if I sent the number that 0% reads as.
 
 ## Other rules
 - Every unit id is answered, and they all reach the same tank.

@@ -98,12 +98,15 @@ A write is judged as a whole, so one write can reset a trip and restart what it 
 
 Writing back what a control's holding entry reads now leaves that control exactly as it is, and the interlocks judge it as unchanged. So a valve at 12.5% that reads as 13 stays at 12.5% when a screen writes back its block. There's one limit: writing what 0 or 100% reads as means exactly that, even if the scaling rounds it. A valve at 0.04% that reads as 0 is shut by writing 0, and one at 99.96% that reads as 100% is opened fully.
 
+Controls are kept to a billionth of a percent. A `float32` that would be kept as 0%, though it isn't the number that 0% reads as, is out of range and gets exception 3. That goes for either sign, and 0 and -0 are one number. With no scale or offset, this catches every whole percent from 1 to 100 that's sent with its words swapped, such as `0000 4248` for 50. It doesn't catch every swapped float, since some are other settings that are in range.
+
 ## What's proved
 **Requests,** for any map and any state of the tank, from the bytes of the request to those of the reply:
 - A request gets an exception just when the table above says so, and gets that one. Every other request is carried out, and working out a reply never panics.
 - A write that gets an exception changes nothing. Any other write sets each control that it covers to the value asked for, resets just the trips that it names, and changes nothing else.
 - Coils and registers are refused by the same interlocks. Writing back what writable coils read now is accepted, and changes nothing.
 - Writing back what a control's registers read now leaves it as it is, and doesn't count as turning the heater up, unless they read as 0 or 100%.
+- A write of registers that's carried out sets a control to 0 just if it sends the number that 0% reads as.
 - A read never covers half of a value, and all of its words or bits show one state of the tank. With `fill_gaps`, each unused address in it reads as 0.
 - A read that succeeds without `fill_gaps` gives the same words or bits with it. The setting makes no difference to a write.
 - Each bit reads as the table of bits says, and spare bits are 0. So a `ready` lamp is lit just when the interlocks would accept 100% for that control alone.

@@ -135,8 +135,8 @@ proof fn scaling_keeps_order(value: F64, top: F64, scale: F64, offset: F64) {
     or top * scale + offset <= value * scale + offset <= 0.0 * scale + offset
 }
 
-// What writing the words asks of a point that's now at `current`. Returns none unless that's a
-// value from 0 to `top`.
+// What writing the words asks of a point that's now at `current`. That's a value from 0 to `top`,
+// or none if they're out of range.
 pub fn Encoding.decode(self, words: [u16], top: Amount, current: Amount) -> Amount? {
   require words.size == @format.word_count, 0 <= current <= top
   claim if result is some(value) { 0 <= value <= top }
@@ -147,11 +147,11 @@ pub fn Encoding.decode(self, words: [u16], top: Amount, current: Amount) -> Amou
   spec is_end = @reads_as(0, words) or @reads_as(top, words)
   claim if @reads_as(current, words) and not is_end { result == current }
 
-  // Any other number is scaled back to the nearest billionth, and accepted if that's in range.
+  // Any other number is scaled back to the nearest billionth, which must be in range and not 0.
   claim if not @reads_as(current, words) and not is_end {
     number = @format.from_bits(u32(@bits_in(words)))
     match ((number - @offset) / @scale * 1e9).round_half_even().to_int() {
-      some(billionths) if 0 <= billionths <= top.units => result == Amount.units(billionths)
+      some(billionths) if 0 < billionths <= top.units => result == Amount.units(billionths)
       else => result is none
     }
   }
@@ -164,7 +164,9 @@ pub fn Encoding.decode(self, words: [u16], top: Amount, current: Amount) -> Amou
 
   billionths = (@number_in(words) - @offset) / @scale * 1e9
   value = Amount.units(try billionths.round_half_even().to_int())
-  if 0 <= value <= top { value } else { none }
+
+  // No other number may round to 0. A round float does when its words are swapped.
+  if 0 < value <= top { value } else { none }
 }
 
 fn Encoding.is_number_for(self, value: Amount, words: [u16]) -> Bool {

@@ -49,6 +49,34 @@ test "what's out of range or not a number doesn't decode" {
   expect Encoding { format: :float32 }.decode([high, 0], 100, current: 0) is none
 }
 
+fn float_words(number: F32) -> List<u16> { [u16(number.bits() >> 16), u16.wrap(number.bits())] }
+
+test "a float that would be kept as 0 has to be the number that 0 reads as" {
+  plain = Encoding { format: :float32 }
+  shifted = Encoding { format: :float32, scale: 10_000, offset: 4 }
+  cases: List<(Encoding, F32, Amount?)> = [
+    (plain, 0.0, 0),
+    (plain, -0.0, 0),
+    (plain, 4e-10, none),
+    (plain, -4e-10, none),
+    (plain, 6e-10, 0.000_000_001),
+    (Encoding { format: :float32, scale: -1, offset: -0.0 }, 0.0, 0),  // Here 0 reads as -0.
+    (shifted, 4.0, 0),
+    (shifted, 4.000_001, none),
+    (shifted, 3.999_999, none),
+    (shifted, 4.000_01, 0.000_000_001),
+    (Encoding { format: :float32, offset: -50 }, 1e-40, 50),
+  ]
+  for (encoding, number, value) in cases {
+    expect encoding.decode(float_words(number), 100, current: 100) == value
+  }
+}
+
+test "even the finest integer's first count is above 0" {
+  encoding = Encoding { format: :uint32, scale: 42_949_672.95, offset: 0.49 }
+  expect encoding.can_show(100) and encoding.decode([0, 1], 100, current: 0) == 0.000_000_012
+}
+
 test "the ends of the range write back exactly, even when they're rounded" {
   encoding = Encoding { format: each(Format.all), scale: 2.5551, offset: each(0.4, 0.6) }
   end: Amount = each(0, 100)
