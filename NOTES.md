@@ -1,7 +1,7 @@
 # Notes
 
 ## Open questions
-- **With `fill_gaps`, may a block start or end in the middle of a two-register value?** Taken as no, so it still gets exception 2. That address is in use, so it isn't a gap, and a driver that fetched the halves in two blocks would get them from two instants, against rule 2. A map has to keep such values off the edges of its driver's blocks.
+None.
 
 ## Rules that must always hold
 1. My write takes effect completely, or it's refused and changes nothing.
@@ -30,7 +30,7 @@
 - The overheat trip goes by the liquid and not the probe, so an unstirred tank can trip while it reads cooler than the mark. A hot inlet can trip it too. In an empty tank it goes by the last liquid, which goes on cooling as if it were there.
 - Between off and full speed, the rate at which the probe catches up rises in a straight line with the stirrer's speed.
 - Temperatures and concentrations are kept to 16 decimal places and read to nine. Other values, and every switch's marks, are kept to nine. A map file that gives more places than are kept is refused.
-- An entry whose 0 and top would read as the same number counts as not showing its range.
+- An entry whose 0 and top would read as the same number counts as not showing its range. Short of that, a coarse scale is the map's own choice, and loads with no warning.
 - A point can be shown in any number of entries, but `reset` can't be an input register.
 - `on` has a use only on a control in `coils`, so it's refused on one in `discrete`.
 - An entry that can't be read at all, as with a misspelled field or a number that's too large or too fine to keep, is named by its line in the file and not by its address.
