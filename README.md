@@ -137,6 +137,6 @@ Controls are kept to a billionth of a percent. A `float32` that would be kept as
 - reading frames from the socket, sending each reply, and closing after a minute of silence
 - that callers who act at once take turns, which rests on Stet's shared state
 
-The tests include a plain model of the tank with its registers and bits, a run of the built server with the largest map and 100 callers, and another that polls every address of a map with gaps.
+The tests include a plain model of the tank with its registers and bits, a run of the built server with the largest map and 100 callers, another that polls every address of a map with gaps, and one in which 100 callers write back 1,000 inlets.
 
 The limits on `plant` are checked at run time, as the file is read. Nothing checks that `main` starts the task which ticks an idle tank. Without it, the first reply after a long quiet would be slow, and with hundreds of inlets the tank could fall too far behind to answer.

@@ -2,7 +2,8 @@
 """Runs the built server over real sockets, with a Modbus client that shares none of its code.
 
 The map is the largest there can be: 1,000 inlets, 1,000 switches, and all 65,536 addresses of
-each of the four areas. Then it runs again with some entries taken out, and `fill_gaps` on.
+each of the four areas. Then it runs again with some entries taken out, and `fill_gaps` on, and a
+third time with every inlet at a setting that its holding register rounds.
 """
 import json
 import os
@@ -158,6 +159,24 @@ def check_blocks(client):
         assert client.read_bits(2, start, len(block)) == [is_kept(a) and SWITCHES <= a < 2000 for a in block]
 
 
+def map_with_rounded_inlets():
+    """Each coil opens its inlet to 12.5%, which only the input registers can show."""
+    whole = largest_map()
+    for n in range(INLETS):
+        whole["coils"][n]["on"] = 12.5
+    whole["input"] = [{**entry, "scale": 100} for entry in whole["holding"]]
+    return whole
+
+
+def write_back(number):
+    """The callers' blocks overlap, and cover every inlet between them."""
+    client = Client(number)
+    start = min(10 * number, INLETS - 123)
+    assert client.read(3, start, 123) == (13,) * 123
+    assert client.write(start, [13] * 123) == struct.pack(">BHH", 16, start, 123)
+    assert client.read(4, start, 123) == (1250,) * 123
+
+
 @contextmanager
 def serving(map_file):
     with open("map.json", "w") as file:
@@ -192,3 +211,8 @@ with serving(largest_map()):
 
 with serving(map_with_gaps()):
     check_blocks(Client())
+
+with serving(map_with_rounded_inlets()):
+    assert Client().write_bits(0, [1] * INLETS)[0] == 15
+    with ThreadPoolExecutor(100) as pool:
+        list(pool.map(write_back, range(100)))
