@@ -124,7 +124,7 @@ Controls are kept to a billionth of a percent. A `float32` that would be kept as
 - Each tick changes the volume by just what the valves pass, as far as there's liquid and room, and the tank never overflows. What each valve passes is rounded to a billionth of a litre.
 - Each inlet blends in its own liquid by volume, to 16 decimal places of a degree or a percent for each inlet in each tick. The blend lies within the range of what was in the tank and what the open inlets bring.
 - The room, the heater and the probe move at the rates above, at every power and speed, to 16 decimal places in each tick.
-- A tick that leaves the tank empty doesn't move its concentration or a switch on that, and moves its temperature only toward the room's.
+- A tick that leaves the tank empty doesn't move the concentration that's shown, or a switch on it, and moves the temperature that's shown only toward the room's.
 - When the tank catches up with the clock, it runs one tick for each 100 ms that's due. It does so before each request is answered.
 - Every switch is judged by its marks at the start and after each tick. A request that finds no tick due moves no switch.
 

@@ -533,7 +533,7 @@ fn with_emptied_tank(scenario: fn([u16])) {
     wait(500ms)
     last_litre = read("b", input, 0, 7)
     write("b", 2, [0, 1000])
-    wait(59.9s)
+    wait(59.9s)  // The silence closes "b", so the scenario uses "a".
     scenario(last_litre)
   })
 }

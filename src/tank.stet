@@ -272,8 +272,8 @@ pub fn Tank.tick(edit self) {
         }
   }
 
-  // The probe follows the new blend, as fast as the stirrer is set. With none, it has only the
-  // room.
+  // The probe follows the new blend, as fast as the stirrer is set. In an empty tank it keeps
+  // its concentration, and only the room moves its temperature.
   claim if @liquid.litres > 0 {
     @probe.has_followed(old @probe, @liquid, old @controls.stirrer)
   } else {
