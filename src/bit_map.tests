@@ -1,14 +1,14 @@
-import ./samples { plant_holding, sample_bit_map }
-import ./tank { Control, Controls, Trip }
+import ./samples { operate, plant_holding, sample_bit_map, tank_holding }
+import ./tank { Controls }
 
 test "a read gives each bit's own point" {
-  tank = Tank(plant_holding(900))
+  tank = tank_holding(900)
   expect sample_bit_map().read(tank, Set(), :discrete, 0, 4) == [true, false, false, true]
   expect sample_bit_map().read(tank, Set(), :coils, 7, 2) == [false, true]
 }
 
 test "a read of bits has no gaps, and doesn't wrap around" {
-  tank = Tank(plant_holding(0))
+  tank = tank_holding(0)
   expect sample_bit_map().read(tank, Set(), :coils, 0, 9).size == 9
   expect sample_bit_map().read(tank, Set(), :coils, 0, 10) fails :illegal_address
   expect sample_bit_map().read(tank, Set(), :coils, 65_535, 1) == [true]
@@ -22,8 +22,8 @@ test "a bit can't name an inlet that the plant doesn't have" {
 }
 
 test "a 1 sets a control to its `on` unless it's on already, and a 0 shuts it" {
-  var tank = Tank(plant_holding(500))
-  tank.obey(Command { settings: Map.of_pairs([(Control.inlet(0), 35), (:drain, 10)]) })
+  var tank = tank_holding(500)
+  operate(edit tank, [(:inlet(0), 35), (:drain, 10)])
   sample_bit_map().write(edit tank, 0, [true, true, false, true])
   expect tank.controls == Controls { inlets: [35, 50], stirrer: 100 }
 }
@@ -36,10 +36,10 @@ test "one bad coil refuses the whole write, and addresses come before interlocks
     (9, [false], :illegal_address),
     (65_535, [true, true], :illegal_address),
   ]
-  var tank = Tank(plant_holding(50))
+  var tank = tank_holding(50)
   for (start, bits, exception) in cases {
     sample_bit_map().write(edit tank, start, bits) catch refusal {
-      expect refusal == exception and tank == Tank(plant_holding(50))
+      expect refusal == exception and tank == tank_holding(50)
       continue
     }
 
@@ -65,9 +65,9 @@ test "a 1 resets just its own trip, and a 0 does nothing" {
 }
 
 test "writing back what was read changes nothing, even with the heater about to trip" {
-  var tank = Tank(plant_holding(100))
-  tank.obey(Command { settings: Map.of_pairs([(Control.heater, 1), (:inlet(1), 7)]) })
-  tank.obey(Command { settings: Map.of_pairs([(Control.drain, 99)]) })
+  var tank = tank_holding(100)
+  operate(edit tank, [(:heater, 1), (:inlet(1), 7)])
+  operate(edit tank, [(:drain, 99)])
   map = sample_bit_map()
   for _ in 0..2 {
     before = copy tank
@@ -80,8 +80,8 @@ test "writing back what was read changes nothing, even with the heater about to 
 
 test "a heater that's about to be uncovered is ready only if it's at 100% already" {
   power = each(Percent(50), 100)
-  var tank = Tank(plant_holding(100))
-  tank.obey(Command { settings: Map.of_pairs([(Control.heater, power)]) })
+  var tank = tank_holding(100)
+  operate(edit tank, [(:heater, power)])
   map = sample_bit_map()
   expect map.read(tank, Set(), :discrete, 6, 1) == [true]
   map.write(edit tank, 2, [true])

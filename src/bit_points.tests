@@ -1,5 +1,4 @@
-import ./samples { plant_holding }
-import ./tank { Command }
+import ./samples { operate, plant_holding, tank_holding }
 import ./units { Litres }
 
 test "bit points are found by name" {
@@ -16,9 +15,9 @@ test "bit points are found by name" {
 }
 
 test "a control reads 1 when it's above 0, however little" {
-  var tank = Tank(plant_holding(0))
+  var tank = tank_holding(0)
   expect not BitPoint.control(:drain).is_set(tank, Set())
-  tank.obey(Command { settings: Map.of_pairs([(Control.drain, 0.000_000_001)]) })
+  operate(edit tank, [(:drain, 0.000_000_001)])
   expect BitPoint.control(:drain).is_set(tank, Set())
     and not BitPoint.control(:stirrer).is_set(tank, Set())
 }
@@ -30,7 +29,7 @@ test "a cause shows its mark, whether or not the trip is latched" {
     (Litres(899.999_999_999), false, false),
     (Litres(900), false, true),
   )
-  tank = Tank(plant_holding(litres))
+  tank = tank_holding(litres)
   expect BitPoint.cause(:dry_heater).is_set(tank, Set()) == is_dry
   expect BitPoint.cause(:high_level).is_set(tank, Set()) == is_high
   expect not BitPoint.trip(:dry_heater).is_set(tank, Set())
@@ -43,7 +42,7 @@ test "an overheat's cause goes by the liquid, and its trip outlasts it" {
   expect BitPoint.cause(:overheat).is_set(tank, Set())
     and BitPoint.trip(:overheat).is_set(tank, Set())
 
-  tank.obey(Command { settings: Map.of_pairs([(Control.inlet(0), 100)]) })
+  operate(edit tank, [(:inlet(0), 100)])
   tank.tick()
   expect not BitPoint.cause(:overheat).is_set(tank, Set())
     and BitPoint.trip(:overheat).is_set(tank, Set())

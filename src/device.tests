@@ -1,12 +1,13 @@
-import ./samples { plant_holding, sample_bit_map, sample_map }
+import ./samples { plant_holding, sample_bit_map, sample_map, tank_holding }
 import ./units { Amount, Fine }
+import ./wire { float_of, float_words, join_words, reply_words, word_bytes }
 
 test "any request gets its own function back, or an exception" (
   function: u8,
   address: u8,
   rest: List<u8>,
 ) {
-  var tank = Tank(plant_holding(100))
+  var tank = tank_holding(100)
   for code in [function, 1, 2, 3, 4, 5, 6, 15, 16] {
     reply =
       answer(sample_map(), sample_bit_map(), edit tank, Set(), concat([[code, 0, address], rest]))
@@ -36,7 +37,7 @@ fn requests_near_entries() -> List<List<u8>> {
 test "`fill_gaps` changes nothing but reads that got exception 2" {
   (map, bit_map) = (sample_map(), sample_bit_map())
   (filled_map, filled_bit_map) = (sample_map(fills_gaps: true), sample_bit_map(fills_gaps: true))
-  var tank = Tank(plant_holding(Amount(1) * each(0, 100, 900)))
+  var tank = tank_holding(Amount(1) * each(0, 100, 900))
   var filled_tank = copy tank
   for request in requests_near_entries() {
     reply = answer(map, bit_map, edit tank, Set(), request)
@@ -213,23 +214,16 @@ fn Model.tick(edit self) {
 
 fn Write.request(self) -> List<u8> {
   drain = u32(@drain.percent) * 1000
-  var body: List<u8> = [16, 0, 0, 0, 6, 12]
-  for word in [
+  words = [
     @water.percent,
     @brine.percent * 10,
     u16.wrap(drain),
     u16(drain >> 16),
     @heater.percent,
     @reset,
-  ] {
-    body.put_be16(word)
-  }
-
-  body
+  ]
+  concat([[16, 0, 0, 0, 6, 12], word_bytes(words)])
 }
-
-fn word(reply: [u8], index: Int) -> u16 { reply.be16(2 + 2 * index) else panic("a short reply") }
-fn pair(reply: [u8], index: Int) -> u32 { reply.be32(2 + 2 * index) else panic("a short reply") }
 
 fn bits(reply: [u8], count: Size) -> List<Bool> {
   List.filled_by(count, i => ((reply[2 + i / 8] >> (i % 8)) & 1) == 1)
@@ -264,7 +258,7 @@ test "the registers and bits agree with a plain model" (start: Start, steps: Lis
     expect answer(map, bit_map, edit tank, on, step.write.request()) == expected
 
     // The stirrer's registers are apart from the rest, and no interlock holds it off.
-    stir = concat([[16, 0xFF, 0xFE, 0, 2, 4], F32(step.stirrer).bits().be_bytes()])
+    stir = concat([[16, 0xFF, 0xFE, 0, 2, 4], word_bytes(float_words(F32(step.stirrer)))])
     expect answer(map, bit_map, edit tank, on, stir) == [16, 0xFF, 0xFE, 0, 2]
     model.stirrer = F64(step.stirrer) / 100
 
@@ -286,17 +280,17 @@ test "the registers and bits agree with a plain model" (start: Start, steps: Lis
     expect bits(answer(map, bit_map, edit tank, on, [2, 0, 0, 0, 10]), 10)
       == model.discrete_inputs()
 
-    inputs = answer(map, bit_map, edit tank, on, [4, 0, 0, 0, 7])
-    expect F64(word(inputs, 0)) == model.litres * 10 and F64(pair(inputs, 1)) == model.litres * 1000
-    expect F64(F32.from_bits(pair(inputs, 3))).is_near(model.probe_celsius, 1e-4)
-    expect F64(word(inputs, 5)).is_near(model.probe_concentration, 0.5001)
-    expect F64(word(inputs, 6)) == model.heater * 100
+    inputs = reply_words(answer(map, bit_map, edit tank, on, [4, 0, 0, 0, 7]))
+    expect F64(inputs[0]) == model.litres * 10
+    expect F64(join_words(inputs[1], inputs[2])) == model.litres * 1000
+    expect float_of(inputs[3], inputs[4]).is_near(model.probe_celsius, 1e-4)
+    expect F64(inputs[5]).is_near(model.probe_concentration, 0.5001)
+    expect F64(inputs[6]) == model.heater * 100
 
-    holding = answer(map, bit_map, edit tank, on, [3, 0, 0, 0, 7])
-    expect F64(word(holding, 0)) == model.water * 100
-      and F64(word(holding, 1)) == model.brine * 1000
-    expect answer(map, bit_map, edit tank, on, [3, 0xFF, 0xFE, 0, 2])[2..]
-      == F32(model.stirrer * 100).bits().be_bytes()
-    expect word(holding, 5) == 0 and word(holding, 6) == model.trips
+    holding = reply_words(answer(map, bit_map, edit tank, on, [3, 0, 0, 0, 7]))
+    expect F64(holding[0]) == model.water * 100 and F64(holding[1]) == model.brine * 1000
+    expect reply_words(answer(map, bit_map, edit tank, on, [3, 0xFF, 0xFE, 0, 2]))
+      == float_words(F32(model.stirrer * 100))
+    expect holding[5] == 0 and holding[6] == model.trips
   }
 }

@@ -1,4 +1,5 @@
 import ./units { Percent }
+import ./wire { float_words }
 
 fn words(list: [u16]) -> List<u16>? { copy list }
 
@@ -48,8 +49,6 @@ test "what's out of range or not a number doesn't decode" {
   high: u16 = each(0x7FC0, 0x7F80, 0x7F7F, 0xBF80, 0x42CA)
   expect Encoding { format: :float32 }.decode([high, 0], 100, current: 0) is none
 }
-
-fn float_words(number: F32) -> List<u16> { [u16(number.bits() >> 16), u16.wrap(number.bits())] }
 
 test "a float that would be kept as 0 has to be the number that 0 reads as" {
   plain = Encoding { format: :float32 }

@@ -3,6 +3,7 @@
 import codec
 import tasks
 import server/scenarios { checkpoint, close, move_clock, send_sigterm, start, wait, write_bytes }
+import ./wire { float_of, float_words, join_words }
 
 const brine_map: [u8] = embed "../maps/brine.json"
 const arguments: List<Text> = ["--listen", "127.0.0.1:8090", "--map", "map.json"]
@@ -215,10 +216,6 @@ test "callers who write at once never see a mixture of their writes" with scenar
   })
 }
 
-fn float_of(high: u16, low: u16) -> F32 { F32.from_bits((u32(high) << 16) | u32(low)) }
-
-fn millilitres_in(words: [u16]) -> Int { Int(words[0]) * 65_536 + words[1] }
-
 test "a batch is filled, blended, heated and drained until the heater trips" with scenarios {
   with_server(() => {
     write("a", 0, [500, 1000, 0, 1000])  // That's 300 litres a minute each of water and brine.
@@ -228,7 +225,7 @@ test "a batch is filled, blended, heated and drained until the heater trips" wit
 
     // 400 kW for 30 s warms 301 litres by 9.5 degrees, and the probe is about 3 s behind.
     words = read("a", input, 0, 8)
-    expect words[0] == 3010 and millilitres_in(words[1..3]) == 301_000 and words[7] == 0
+    expect words[0] == 3010 and join_words(words[1], words[2]) == 301_000 and words[7] == 0
     expect float_of(words[3], words[4]).is_near(28.6, 0.1)
     expect float_of(words[6], words[5]).is_near(12, 0.001)
 
@@ -265,7 +262,7 @@ test "callers who read a filling tank at once each see one instant" with scenari
         3,
         i => for _ in 0..6 {
           words = read("caller-{i}", input, 0, 3)
-          expect words[0] > 0 and millilitres_in(words[1..]) == 100 * Int(words[0])
+          expect words[0] > 0 and join_words(words[1], words[2]) == 100 * Int(words[0])
         },
       )
     })
@@ -517,9 +514,9 @@ test "a write to a gap in the coils is refused, and changes nothing" with scenar
 
 // The readings are given to four places.
 fn expect_readings(words: [u16], litres: Int, concentration: F64, celsius: F64) {
-  expect millilitres_in(words[1..3]) == 1000 * litres
-  expect F64(float_of(words[6], words[5])).is_near(concentration, 5e-5)
-  expect F64(float_of(words[3], words[4])).is_near(celsius, 5e-5)
+  expect join_words(words[1], words[2]) == 1000 * litres
+  expect float_of(words[6], words[5]).is_near(concentration, 5e-5)
+  expect float_of(words[3], words[4]).is_near(celsius, 5e-5)
 }
 
 // Runs the brine for 20 ticks, drains it, and leaves the tank empty and stirred for 600 more. The
@@ -624,8 +621,7 @@ test "a float with its words swapped doesn't turn the heater off" with scenarios
 test "no whole percent with its words swapped seems to get past the interlock" with scenarios {
   with_server(() => {
     for percent in 1..=100 {
-      bits = F32(percent).bits()
-      expect ask("a", write_request(4, [u16.wrap(bits), u16(bits >> 16)])) == [0x90, 3]
+      expect ask("a", write_request(4, float_words(F32(percent)).reversed())) == [0x90, 3]
     }
   })
 }

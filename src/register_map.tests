@@ -1,11 +1,11 @@
 import ./encoding { Format, WordOrder }
 import ./plant { Inlet }
-import ./samples { plant_holding, sample_map }
+import ./samples { operate, plant_holding, sample_map, tank_holding }
 import ./tank { Controls }
 import ./units { Percent }
 
 test "a read gives each point in its own encoding" {
-  tank = Tank(plant_holding(925.5))
+  tank = tank_holding(925.5)
   expect sample_map().read(tank, :input, 0, 6) == [9255, 0x000E, 0x1F3C, 0x41A0, 0, 0]
   expect sample_map().read(tank, :holding, 4, 3) == [0, 0, 1]
 }
@@ -14,7 +14,7 @@ test "a read has to cover whole values, with no gaps" {
   start = u16(each(0..9))
   count = each(1..9)
   edges = [0, 1, 3, 5, 6, 7]
-  tank = Tank(plant_holding(0))
+  tank = tank_holding(0)
   if edges.has(start) and edges.has(start + count) {
     expect sample_map().read(tank, :input, start, count).size == count
   } else {
@@ -23,13 +23,13 @@ test "a read has to cover whole values, with no gaps" {
 }
 
 test "addresses don't wrap around" {
-  tank = Tank(plant_holding(0))
+  tank = tank_holding(0)
   expect sample_map().read(tank, :holding, 65_534, 2) == [0, 0]
   expect sample_map().read(tank, :holding, 65_534, 3) fails :illegal_address
 }
 
 test "a write sets every control that it covers" {
-  var tank = Tank(plant_holding(500))
+  var tank = tank_holding(500)
   sample_map().write(edit tank, 0, [10, 205, 0x2345, 0x0001, 40, 0])
   expect tank.controls == Controls { inlets: [10, 20.5], drain: 74.565, heater: 40 }
 }
@@ -44,10 +44,10 @@ test "one bad register refuses the whole write" {
     (0, [101, 10, 0, 0, 0, 0, 0], :illegal_address),
     (0, [10, 10, 0, 0, 1], :device_failure),  // The heater is uncovered.
   ]
-  var tank = Tank(plant_holding(50))
+  var tank = tank_holding(50)
   for (start, words, exception) in cases {
     sample_map().write(edit tank, start, words) catch refusal {
-      expect refusal == exception and tank == Tank(plant_holding(50))
+      expect refusal == exception and tank == tank_holding(50)
       continue
     }
 
@@ -56,7 +56,7 @@ test "one bad register refuses the whole write" {
 }
 
 test "one write can reset a trip and open what it shut, though the reset comes later in it" {
-  var tank = Tank(plant_holding(900))
+  var tank = tank_holding(900)
   sample_map().write(edit tank, 2, [1000, 0])
   tank.tick()
   expect sample_map().write(edit tank, 0, [10, 0, 0, 0, 0, each(0, 6)]) fails :device_failure
@@ -102,7 +102,7 @@ test "a long write resets just the trips that it names, wherever its reset comes
 test "a read fills just the gaps, and only if it's asked to" {
   layout = each("........", "..w.HL..", "HL.HLw.w", ".wHLHL.w", "w.....HL")
   (base, fills_gaps) = (each(0, 65_528), each(false, true))
-  tank = Tank(plant_holding(850))
+  tank = tank_holding(850)
   var map = RegisterMap(tank.plant, fills_gaps), expected = List<u16>()
   level = Entry { point: :reading(:level), encoding: Encoding { format: :uint16 } }
   volume = Entry { point: :reading(:volume), encoding: Encoding { format: :uint32, scale: 1000 } }
@@ -153,8 +153,8 @@ fn stirrer_map(scaling: Scaling) -> RegisterMap? {
 }
 
 fn tank_stirred_at(speed: Percent) -> Tank {
-  var tank = Tank(plant_holding(0))
-  tank.obey(Command { settings: Map.of_pairs([(Control.stirrer, speed)]) })
+  var tank = tank_holding(0)
+  operate(edit tank, [(:stirrer, speed)])
   tank
 }
 

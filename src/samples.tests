@@ -8,7 +8,8 @@ import ./plant { Heater, Inlet, Plant }
 import ./points { Point }
 import ./register_map { Entry, RegisterMap }
 import ./switches { Switch }
-import ./units { Litres }
+import ./tank { Command, Control, Tank, Trip }
+import ./units { Litres, Percent }
 
 // Each valve passes a litre a tick when it's fully open, and the heater warms 100 litres by a
 // degree a second.
@@ -25,6 +26,13 @@ pub fn plant_holding(litres: Litres) -> Plant {
     drain_flow: 600,
     heater: Heater { kilowatts: 418.6, covered_litres: 100, trip_celsius: 80 },
   }
+}
+
+pub fn tank_holding(litres: Litres) -> Tank { Tank(plant_holding(litres)) }
+
+// Gives the tank one command.
+pub fn operate(edit tank: Tank, settings: [(Control, Percent)] = [], resets: [Trip] = []) {
+  tank.obey(Command { settings: Map.of_pairs(settings), resets: Set.of(resets) })
 }
 
 pub fn sample_map(fills_gaps: Bool = false) -> RegisterMap {

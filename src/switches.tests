@@ -1,12 +1,11 @@
-import ./samples { plant_holding }
-import ./tank { Command, Control }
+import ./samples { operate, plant_holding, tank_holding }
 import ./units { Litres }
 
 // Whether the switch is on after each of these volumes in turn.
 fn states(switch: Switch, volumes: [Litres]) -> List<Bool> {
   var switches_on = Set<Switch>(), seen = List<Bool>()
   for litres in volumes {
-    judge([switch, switch], Tank(plant_holding(litres)), edit switches_on)
+    judge([switch, switch], tank_holding(litres), edit switches_on)
     seen.push(switches_on.has(switch))
   }
 
@@ -34,7 +33,7 @@ test "a switch goes by the value that registers show" {
   expect switches_on == Set.of([level, warm])
 
   // A dose takes the liquid past the mark at once, and the probe later.
-  tank.obey(Command { settings: Map.of_pairs([(Control.inlet(1), 100)]) })
+  operate(edit tank, [(:inlet(1), 100)])
   tank.tick()
   judge([salty], tank, edit switches_on)
   expect tank.liquid.concentration > 2 and not switches_on.has(salty)

@@ -1,15 +1,9 @@
 import ./plant { Heater, Inlet, litres_per_tick }
-import ./samples { plant_holding }
+import ./samples { operate, plant_holding, tank_holding }
 import ./units { Amount, Concentration, Fine, Kilowatts, Litres, LitresPerMinute, to_amount }
 
 const water = Control.inlet(0)
 const brine = Control.inlet(1)
-
-fn tank_holding(litres: Litres) -> Tank { Tank(plant_holding(litres)) }
-
-fn Tank.set(edit self, settings: [(Control, Percent)], resets: [Trip] = []) {
-  @obey(Command { settings: Map.of_pairs(settings), resets: Set.of(resets) })
-}
 
 fn Tank.run(edit self, seconds: Int) {
   for _ in 0..10 * seconds { @tick() }
@@ -17,7 +11,7 @@ fn Tank.run(edit self, seconds: Int) {
 
 test "inlets fill the tank in proportion to their openings" {
   var tank = tank_holding(0)
-  tank.set([(water, 75), (brine, 25)])
+  operate(edit tank, [(water, 75), (brine, 25)])
   tank.run(40)
   expect tank.liquid.litres == 400
   expect F64(tank.liquid.concentration).is_near(5, 1e-5)
@@ -25,17 +19,17 @@ test "inlets fill the tank in proportion to their openings" {
 
 test "a command leaves the other controls alone" {
   var tank = tank_holding(0)
-  tank.set([(water, 75), (:drain, 10)])
-  tank.set([(brine, 25)])
+  operate(edit tank, [(water, 75), (:drain, 10)])
+  operate(edit tank, [(brine, 25)])
   expect tank.controls == Controls { inlets: [75, 25], drain: 10 }
 }
 
 test "the drain empties the tank without changing the blend" {
   var tank = tank_holding(100)
-  tank.set([(brine, 100)])
+  operate(edit tank, [(brine, 100)])
   tank.run(10)
   concentration = tank.liquid.concentration
-  tank.set([(brine, 0), (:drain, 50)])
+  operate(edit tank, [(brine, 0), (:drain, 50)])
   tank.run(10)
   expect tank.liquid.litres == 150 and tank.liquid.concentration == concentration
   tank.run(60)
@@ -44,7 +38,7 @@ test "the drain empties the tank without changing the blend" {
 
 test "flushing follows the textbook curve for a stirred tank" {
   var tank = tank_holding(500)
-  tank.set([(brine, 100), (:drain, 100)])
+  operate(edit tank, [(brine, 100), (:drain, 100)])
   tank.run(50)  // That's one tankful.
   expect tank.liquid.litres == 500
   expect F64(tank.liquid.concentration).is_near(20 * (1 - (-1.0).exp()), 0.01)
@@ -63,7 +57,7 @@ test "every inlet brings its own liquid, at its own flow" {
   inlet = plant.inlets[index]
   plant.room_celsius = inlet.celsius
   var tank = Tank(plant)
-  tank.set([(:inlet(index), 100)])
+  operate(edit tank, [(:inlet(index), 100)])
   tank.run(60)
   expect tank.liquid
     == Liquid { litres: inlet.flow, celsius: inlet.celsius, concentration: inlet.concentration }
@@ -78,24 +72,24 @@ test "the inlets that are listed first get the last of the room" {
     Inlet { name: "third", flow: 90_000, celsius: 100, concentration: 100 },
   ]
   var tank = Tank(plant)
-  tank.set([(:inlet(2), 100), (:inlet(1), 100), (:inlet(0), 100)])
+  operate(edit tank, [(:inlet(2), 100), (:inlet(1), 100), (:inlet(0), 100)])
   tank.tick()
   expect tank.liquid == Liquid { litres: 200, celsius: 30, concentration: 5 }
 }
 
 test "a full tank takes no more" {
   var tank = Tank(Plant { ..plant_holding(999.5), high_level_litres: 1000 })
-  tank.set([(water, 100), (brine, 100)])
+  operate(edit tank, [(water, 100), (brine, 100)])
   tank.run(1)
   expect tank.liquid.litres == 1000
 }
 
 test "the heater warms by its power over the volume, and the room cools" {
   var tank = tank_holding(200)
-  tank.set([(:heater, 50)])
+  operate(edit tank, [(:heater, 50)])
   tank.run(40)
   expect F64(tank.liquid.celsius).is_near(30, 0.1)
-  tank.set([(:heater, 0)])
+  operate(edit tank, [(:heater, 0)])
   tank.run(3600)
   expect F64(tank.liquid.celsius).is_near(20 + 10 * (-1.0).exp(), 0.1)
 }
@@ -103,58 +97,58 @@ test "the heater warms by its power over the volume, and the room cools" {
 test "the heater is refused below its mark, along with the rest of the command" {
   var tank = tank_holding(each(0, 99.999999999))
   before = copy tank
-  expect tank.set([(water, 100), (:heater, 1)]) fails :heater_uncovered
+  expect operate(edit tank, [(water, 100), (:heater, 1)]) fails :heater_uncovered
   expect tank == before
 }
 
 test "at its mark, the heater is judged by the valves of the same command" {
   var tank = tank_holding(100)
-  expect tank.set([(:heater, 100), (:drain, 50)]) fails :heater_uncovered
-  tank.set([(:heater, 100), (:drain, 50), (water, 50)])
+  expect operate(edit tank, [(:heater, 100), (:drain, 50)]) fails :heater_uncovered
+  operate(edit tank, [(:heater, 100), (:drain, 50), (water, 50)])
   tank.run(1)
   expect tank.controls.heater == 100
 }
 
 test "draining trips the heater, which stays off until it's covered and reset" {
   var tank = tank_holding(100)
-  tank.set([(:heater, 100)])
-  tank.set([(:drain, 100)])
+  operate(edit tank, [(:heater, 100)])
+  operate(edit tank, [(:drain, 100)])
   tank.tick()
   expect tank.trips.keys() == [:dry_heater] and tank.controls.heater == 0
   expect tank.liquid.celsius == 20
-  expect tank.set([], [:dry_heater]) fails :cause_remains(:dry_heater)
+  expect operate(edit tank, resets: [:dry_heater]) fails :cause_remains(:dry_heater)
 
-  tank.set([(:drain, 0), (water, 100)])
+  operate(edit tank, [(:drain, 0), (water, 100)])
   tank.run(5)
-  expect tank.set([(:heater, 100)]) fails :held_off_by(:dry_heater)
-  tank.set([(:heater, 100)], [:dry_heater])
+  expect operate(edit tank, [(:heater, 100)]) fails :held_off_by(:dry_heater)
+  operate(edit tank, [(:heater, 100)], resets: [:dry_heater])
   expect tank.trips.is_empty() and tank.controls.heater == 100
 }
 
 test "a high level shuts the inlets, and a reset doesn't open them" {
   var tank = tank_holding(890)
-  tank.set([(water, 100), (brine, 100)])
+  operate(edit tank, [(water, 100), (brine, 100)])
   tank.run(5)
   expect tank.liquid.litres == 900 and tank.trips.keys() == [:high_level]
-  expect tank.set([], [:high_level]) fails :cause_remains(:high_level)
+  expect operate(edit tank, resets: [:high_level]) fails :cause_remains(:high_level)
 
-  tank.set([(:drain, 100)])
+  operate(edit tank, [(:drain, 100)])
   tank.run(1)
-  expect tank.set([(brine, 1)]) fails :held_off_by(:high_level)
-  tank.set([], Trip.all)
+  expect operate(edit tank, [(brine, 1)]) fails :held_off_by(:high_level)
+  operate(edit tank, resets: Trip.all)
   expect tank.trips.is_empty() and tank.controls.inlets == [0, 0]
 }
 
 test "overheating shuts the heater off until the tank has cooled" {
   var tank = tank_holding(100)
-  tank.set([(:heater, 100)])
+  operate(edit tank, [(:heater, 100)])
   tank.run(62)
   expect tank.trips.keys() == [:overheat] and tank.controls.heater == 0
-  expect tank.set([], [:overheat]) fails :cause_remains(:overheat)
+  expect operate(edit tank, resets: [:overheat]) fails :cause_remains(:overheat)
 
   tank.run(60)
-  expect tank.set([(:heater, 1)]) fails :held_off_by(:overheat)
-  tank.set([(:heater, 1)], [:overheat])
+  expect operate(edit tank, [(:heater, 1)]) fails :held_off_by(:overheat)
+  operate(edit tank, [(:heater, 1)], resets: [:overheat])
 }
 
 test "a tank that starts past a mark starts tripped" {
@@ -166,7 +160,7 @@ test "the largest heater only boils the smallest tank" {
   var plant = plant_holding(0.001)
   plant.heater = Heater { kilowatts: 100_000, covered_litres: 0.001, trip_celsius: 100 }
   var tank = Tank(plant)
-  tank.set([(:heater, 100)])
+  operate(edit tank, [(:heater, 100)])
   tank.tick()
   expect tank.liquid.celsius == 100 and tank.trips.keys() == [:overheat]
 }
@@ -176,11 +170,11 @@ test "a dose shows at the probe sooner when it's stirred" {
   var plant = plant_holding(100)
   plant.inlets[1].flow = 60_000
   var tank = Tank(plant)
-  tank.set([(brine, 100), (:stirrer, stirrer)])
+  operate(edit tank, [(brine, 100), (:stirrer, stirrer)])
   tank.tick()
   expect tank.liquid.concentration == 10
 
-  tank.set([(brine, 0)])
+  operate(edit tank, [(brine, 0)])
   tank.run(time_constant)
   ticks = 10 * time_constant
   caught_up = 1 - (1 - 1 / F64(ticks)).powi(ticks + 1)  // The dose's own tick counts too.
@@ -203,8 +197,8 @@ test "a trip leaves running whatever it doesn't shut off" {
     var plant = plant_holding(litres)
     if trip is :overheat { plant.heater.trip_celsius = 20.1 }
     var tank = Tank(plant)
-    tank.set([(water, 30), (brine, 20), (:stirrer, 50), (:heater, 60)])
-    tank.set([(:drain, drain)])
+    operate(edit tank, [(water, 30), (brine, 20), (:stirrer, 50), (:heater, 60)])
+    operate(edit tank, [(:drain, drain)])
     tank.run(1)
     expect tank.trips.keys() == [trip] and tank.controls == expected
   }
@@ -224,7 +218,7 @@ test "each speed of the stirrer has its own lag" {
     var plant = plant_holding(100)
     plant.inlets[1].flow = 60_000
     var tank = Tank(plant)
-    tank.set([(brine, 100), (:stirrer, stirrer)])
+    operate(edit tank, [(brine, 100), (:stirrer, stirrer)])
     tank.tick()
     expect tank.probe.concentration == shown
   }
@@ -246,7 +240,7 @@ test "a dose in parts per million builds up in a large tank, still or flushed" {
   }
 
   var tank = Tank(plant)
-  tank.set([(water, flushing), (:drain, flushing), (:inlet(1), 100)])
+  operate(edit tank, [(water, flushing), (:drain, flushing), (:inlet(1), 100)])
   tank.run(3600)
   expect (F64(tank.liquid.concentration) * 10_000).is_near(expected_ppm, 1e-5)
 }
@@ -296,10 +290,10 @@ test "rounding doesn't add up to a billionth in a minute, whatever the sizes" (
   }
 
   var tank = Tank(plant)
-  if tank.trips.is_empty() and start.litres >= 0.001 { tank.set([(:heater, heater)]) }
-  tank.set([(:drain, 100), (:stirrer, stirrer)])
+  if tank.trips.is_empty() and start.litres >= 0.001 { operate(edit tank, [(:heater, heater)]) }
+  operate(edit tank, [(:drain, 100), (:stirrer, stirrer)])
   if not tank.trips.has(:high_level) {
-    tank.set(List.filled_by(plant.inlets.size, i => (Control.inlet(i), Percent(100))))
+    operate(edit tank, List.filled_by(plant.inlets.size, i => (Control.inlet(i), Percent(100))))
   }
 
   var blend = exact(start), probe = exact(start)
@@ -341,13 +335,13 @@ test "a control is ready just when 100% for it alone is accepted" {
   var tank = Tank(plant)
 
   // A setting that's refused just leaves another state to try.
-  tank.set([(:heater, each(Percent(0), 50, 100))]) catch _ {}
-  tank.set([(water, each(Percent(0), 100))]) catch _ {}
-  tank.set([(:drain, each(Percent(0), 100))])
+  operate(edit tank, [(:heater, each(Percent(0), 50, 100))]) catch _ {}
+  operate(edit tank, [(water, each(Percent(0), 100))]) catch _ {}
+  operate(edit tank, [(:drain, each(Percent(0), 100))])
   for _ in 0..4 {
     for control in [water, brine, :drain, :stirrer, :heater] {
       var trial = copy tank, is_accepted = true
-      trial.set([(control, 100)]) catch _ { is_accepted = false }
+      operate(edit trial, [(control, 100)]) catch _ { is_accepted = false }
       expect tank.is_ready(control) == is_accepted
     }
 
