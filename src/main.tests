@@ -3,20 +3,28 @@
 import codec
 import tasks
 import server/scenarios { checkpoint, close, move_clock, send_sigterm, start, wait, write_bytes }
+import ./scenes/maps { MapJson, brine }
 import ./wire { float_of, float_words, join_words }
 
-const brine_map: [u8] = embed "../maps/brine.json"
 const arguments: List<Text> = ["--listen", "127.0.0.1:8090", "--map", "map.json"]
 
-fn with_server(scenario: fn()) { with_map(brine_map, scenario) }
-
-fn with_map(map: [u8], scenario: fn()) {
+fn with_server(map: MapJson, scenario: fn()) {
   scenarios.run(
     main,
     settings: arguments.map(text => text[..]),
-    files: [("map.json", map)],
+    files: [("map.json", map.text())],
     scenario,
   )
+}
+
+// The server has to exit with 2 on this map file, and log the message.
+fn expect_refused(map_text: Str, message: Str) {
+  scenarios.run(main, autostart: false, files: [("map.json", map_text)], () => {
+    since = checkpoint()
+    start(arguments)
+    expect since.exit_codes() == [2]
+    expect since.was_logged(message)
+  })
 }
 
 fn frame(transaction: u8, body: [u8]) -> List<u8> {
@@ -51,7 +59,7 @@ const input: u8 = 4
 const read_level: List<u8> = [4, 0, 0, 0, 1]
 
 test "an exception leaves the connection open" with scenarios {
-  with_server(() => {
+  with_server(brine(), () => {
     expect ask("a", [7, 0, 0, 0, 1]) == [0x87, 1]
     expect ask("a", [4, 0x10, 0, 0, 1]) == [0x84, 2]
     expect ask("a", [4, 0, 0, 0, 0]) == [0x84, 3]
@@ -60,7 +68,7 @@ test "an exception leaves the connection open" with scenarios {
 }
 
 test "frames are answered in order, however they're split" with scenarios {
-  with_server(() => {
+  with_server(brine(), () => {
     requests = frame(1, read_level) + frame(2, [0x2B])
     at = each(1, 7, 11, 12, 19)
     first = write_bytes("a", requests[..at], 1s).bytes()
@@ -70,7 +78,7 @@ test "frames are answered in order, however they're split" with scenarios {
 }
 
 test "a header that isn't Modbus closes the connection" with scenarios {
-  with_server(() => {
+  with_server(brine(), () => {
     reply = write_bytes("a", concat([[0, 1, 0, 7, 0, 6, 1], read_level]), 1s)
     expect reply.bytes().is_empty() and reply.is_closed()
   })
@@ -87,7 +95,7 @@ test "a minute of silence closes a connection, with no reply" with scenarios {
   // It falls silent before a request, after one, within a header or within a body.
   request = frame(1, write_request(0, [1, 2, 3]))
   sent = each(frame(1, read_level), [], request[..3], request[..request.size - 1])
-  with_server(() => {
+  with_server(brine(), () => {
     _ = write_bytes("a", sent, 100ms)
     wait(59s)
     expect not is_closed("a")
@@ -98,7 +106,7 @@ test "a minute of silence closes a connection, with no reply" with scenarios {
 }
 
 test "a caller who asks within each minute stays connected" with scenarios {
-  with_server(() => {
+  with_server(brine(), () => {
     for _ in 0..5 {
       expect ask("a", read_level) == [4, 2, 0, 0]
       wait(59s)
@@ -108,7 +116,7 @@ test "a caller who asks within each minute stays connected" with scenarios {
 }
 
 test "every unit id reaches the same tank" with scenarios {
-  with_server(() => {
+  with_server(brine(), () => {
     for unit in [u8(0), 1, 17, 247, 255] {
       request: List<u8> = [0, 1, 0, 0, 0, 6, unit, 6, 0, 3, 0, unit]
       expect write_bytes("a", request, 1s).bytes() == request
@@ -118,7 +126,7 @@ test "every unit id reaches the same tank" with scenarios {
 }
 
 test "a shutdown doesn't wait for an idle caller" with scenarios {
-  with_server(() => {
+  with_server(brine(), () => {
     expect ask("a", read_level) == [4, 2, 0, 0]
     since = checkpoint()
     send_sigterm()
@@ -128,7 +136,7 @@ test "a shutdown doesn't wait for an idle caller" with scenarios {
 }
 
 test "the map file decides what the registers hold" with scenarios {
-  with_server(() => {
+  with_server(brine(), () => {
     expect ask("a", [4, 0, 3, 0, 2]) == [4, 4, 0x41, 0xA0, 0, 0]  // 20 °C
     expect ask("a", [3, 0, 3, 0, 3]) == [3, 6, 0, 0, 0, 0, 0, 0]
     expect ask("a", [4, 0, 3, 0, 1]) == [0x84, 2]
@@ -136,59 +144,58 @@ test "the map file decides what the registers hold" with scenarios {
 }
 
 test "a bad map file stops the start, and the log says why" with scenarios {
-  (right, wrong, message) = each(
-    (`"scale": 100}`, `"scale": 1000}`, "input register 0, level: with this scale and offset"),
-    (`"scale": 100}`, `"scael": 100}`, "scael"),
-    (`"name": "brine"`, `"name": "water"`, "two inlets have the same name"),
-    (`"litres": 0`, `"litres": 1001`, "start.litres can't be more"),
-    (`"high_level_litres": 950`, `"high_level_litres": 1001`, "high_level_litres can't be more"),
-    (`"covered_litres": 200`, `"covered_litres": 950`, "must be below high_level_litres"),
-    (`"covered_litres": 200`, `"covered_litres": 0`, "must be at least 0.001"),
-    (`"plant":`, `"fill_gaps": 1, "plant":`, "fill_gaps"),
-    (`"plant":`, `"fill_gaps": "yes", "plant":`, "fill_gaps"),
-    (`"concentration": 24`, `"concentration": 101`, "concentration"),
-    (`"coils": [`, `"coils": [{"address": 8, "point": "drain"},`, "coil 2, drain: an earlier coil"),
-    (`"trip.overheat"`, `"reset.overheat"`, "discrete input 2, reset.overheat: it has to be a"),
-    (`"inlet.water"}`, `"inlet.water", "on": 0}`, "coil 0, inlet.water: "),
-    (`"reset.high_level"`, `"reset.high_level", "on": 50`, "is only for a control's coil"),
-    (`"reset.overheat"`, `"trips"`, "coil 7, trips: there's no such point"),
-    (`"off_at": 75`, `"off_at": 80`, "discrete input 8, level: `on_at` and `off_at` must be diff"),
-    (`"on_at": 80`, `"on_at": 101`, "discrete input 8, level: `on_at` and `off_at` must be within"),
-    (`"point": "trips"`, `"point": "ready.heater"`, "input register 7, ready.heater: there's no"),
-    (`"stirrer"}`, `"stirrer", "type": "uint16"}`, ":33: the name at column 40 isn't allowed"),
-    (
-      `7, "point": "reset.overheat"`,
-      `65536, "point": "reset.overheat"`,
-      ":37: address must be 0 to 65535",
-    ),
+  (path, value, message) = each(
+    ("plant.inlets.1.name", `"water"`, "two inlets have the same name"),
+    ("plant.inlets.1.concentration", "101", "concentration"),
+    ("plant.start.litres", "1001", "start.litres can't be more"),
+    ("plant.high_level_litres", "1001", "high_level_litres can't be more"),
+    ("plant.heater.covered_litres", "950", "must be below high_level_litres"),
+    ("plant.heater.covered_litres", "0", "must be at least 0.001"),
+    ("fill_gaps", "1", "fill_gaps"),
+    ("fill_gaps", `"yes"`, "fill_gaps"),
+    ("input.0.scale", "1000", "input register 0, level: with this scale and offset"),
+    ("input.0.scael", "100", "scael"),
+    ("input.4.point", `"ready.heater"`, "input register 7, ready.heater: there's no"),
+    ("coils.0", `{"address": 8, "point": "drain"}`, "coil 2, drain: an earlier coil"),
+    ("coils.0.on", "0", "coil 0, inlet.water: "),
+    ("coils.5.on", "50", "is only for a control's coil"),
+    ("coils.7.point", `"trips"`, "coil 7, trips: there's no such point"),
+    ("discrete.2.point", `"reset.overheat"`, "discrete input 2, reset.overheat: it has to be a"),
+    ("discrete.8.off_at", "80", "discrete input 8, level: `on_at` and `off_at` must be different"),
+    ("discrete.8.on_at", "101", "discrete input 8, level: `on_at` and `off_at` must be within"),
   )
-  map = brine_map.replace(right, wrong)
-  scenarios.run(main, autostart: false, files: [("map.json", map)], () => {
-    since = checkpoint()
-    start(arguments)
-    expect since.exit_codes() == [2]
-    expect since.was_logged(message)
-  })
+  expect_refused(brine().set(path, value).text(), message)
+}
+
+test "an entry that can't be read is named by its line" with scenarios {
+  (entry, message) = each(
+    (
+      `{"address": 3, "point": "stirrer", "type": "uint16"}`,
+      ":3: the name at column 36 isn't allowed",
+    ),
+    (`{"address": 65536, "point": "reset.overheat"}`, ":3: address must be 0 to 65535"),
+  )
+  one_line = brine().set("coils.3", `"ENTRY"`).text()
+  expect_refused(one_line.replace(`"ENTRY"`, "\n\n{entry}\n"), message)
 }
 
 test "a plant can have 1,000 inlets, and no more" with scenarios {
-  added = each(998, 999)  // The sample has two.
-  inlet = `{"name": "N", "flow": 1, "celsius": 20, "concentration": 0},`
-  inlets = List.filled_by(added, i => inlet.replace("N", "{i}")).join("")
-  map = brine_map.replace(`"inlets": [`, `"inlets": [` + inlets)
-  scenarios.run(main, autostart: false, files: [("map.json", map)], () => {
-    since = checkpoint()
-    start(arguments)
-    if added == 998 {
-      expect ask("a", read_level) == [4, 2, 0, 0]
-    } else {
-      expect since.exit_codes() == [2] and since.was_logged("at most 1,000 inlets")
-    }
-  })
+  count = each(1000, 1001)
+  var map = brine()
+  for index in 2..count {  // The sample has two.
+    inlet = `{"name": "N", "flow": 1, "celsius": 20, "concentration": 0}`
+    map = map.append("plant.inlets", inlet.replace("N", "{index}"))
+  }
+
+  if count == 1000 {
+    with_server(map, () => { expect ask("a", read_level) == [4, 2, 0, 0] })
+  } else {
+    expect_refused(map.text(), "at most 1,000 inlets")
+  }
 }
 
 test "callers share one tank, and a refused write leaves it alone" with scenarios {
-  with_server(() => {
+  with_server(brine(), () => {
     expect ask("a", [6, 0, 3, 1, 0xF4]) == [6, 0, 3, 1, 0xF4]
     expect ask("a", write_request(0, [1000, 0, 0, 0, 0x42C8, 0])) == [0x90, 4]
     expect read("b", holding, 0, 7) == [0, 0, 0, 500, 0, 0, 0]
@@ -196,7 +203,7 @@ test "callers share one tank, and a refused write leaves it alone" with scenario
 }
 
 test "a write that's cut off changes nothing" with scenarios {
-  with_server(() => {
+  with_server(brine(), () => {
     request = frame(1, write_request(0, [1, 2, 3]))
     _ = write_bytes("a", request[..request.size - 1], 1s)
     close("a")
@@ -206,7 +213,7 @@ test "a write that's cut off changes nothing" with scenarios {
 
 // With `only: []` there are no faults, and just the order of the server's tasks changes.
 test "callers who write at once never see a mixture of their writes" with scenarios {
-  with_server(() => {
+  with_server(brine(), () => {
     seen = simulate(only: [], () => tasks.map_index(3, i => {
       write("caller-{i}", 0, [u16(i + 1); 4])
       read("caller-{i}", holding, 0, 4)
@@ -217,7 +224,7 @@ test "callers who write at once never see a mixture of their writes" with scenar
 }
 
 test "a batch is filled, blended, heated and drained until the heater trips" with scenarios {
-  with_server(() => {
+  with_server(brine(), () => {
     write("a", 0, [500, 1000, 0, 1000])  // That's 300 litres a minute each of water and brine.
     wait(30s)
     write("a", 0, [0, 0, 0, 1000, 0x42C8, 0])
@@ -243,7 +250,7 @@ test "a batch is filled, blended, heated and drained until the heater trips" wit
 }
 
 test "the tank runs with nobody connected, and ignores the date" with scenarios {
-  with_server(() => {
+  with_server(brine(), () => {
     write("a", 0, [1000])
     close("a")
     move_clock(-1h)
@@ -254,7 +261,7 @@ test "the tank runs with nobody connected, and ignores the date" with scenarios 
 
 // The volume's high word changes at 65.536 litres, which the tank passes during these reads.
 test "callers who read a filling tank at once each see one instant" with scenarios {
-  with_server(() => {
+  with_server(brine(), () => {
     write("a", 0, [1000, 1000])
     wait(4s)
     simulate(only: [], () => {
@@ -277,7 +284,7 @@ fn hex(digits: Str) -> List<u8> {
 fn exchange(request: Str, reply: Str) { expect ask("a", hex(request)) == hex(reply) }
 
 test "bits show what registers have done" with scenarios {
-  with_server(() => {
+  with_server(brine(), () => {
     exchange("02 0000 0006", "02 01 10")
     write("b", 0, [1000, 0, 0, 1])
     exchange("01 0000 0008", "01 01 09")
@@ -290,8 +297,7 @@ test "bits show what registers have done" with scenarios {
 }
 
 test "a map with neither list of bits still loads" with scenarios {
-  (before_lists, _) = brine_map.cut_bytes(",\n  \"coils\"")
-  with_map(concat([before_lists, "}"]), () => {
+  with_server(brine().without(["coils", "discrete"]), () => {
     exchange("01 0000 0001", "81 02")
     exchange("02 0000 0001", "82 02")
     expect ask("a", read_level) == [4, 2, 0, 0]
@@ -299,7 +305,7 @@ test "a map with neither list of bits still loads" with scenarios {
 }
 
 test "coils work beside registers" with scenarios {
-  with_server(() => {
+  with_server(brine(), () => {
     exchange("05 0001 FF00", "05 0001 FF00")
     write("a", 0, [350])
     exchange("01 0000 0008", "01 01 03")
@@ -311,7 +317,7 @@ test "coils work beside registers" with scenarios {
 }
 
 test "odd requests for bits" with scenarios {
-  with_server(() => {
+  with_server(brine(), () => {
     exchange("05 0009 1234", "85 03")
     exchange("05 0009 FF00", "85 02")
     exchange("01 0000 0009", "81 02")
@@ -323,8 +329,8 @@ test "odd requests for bits" with scenarios {
 }
 
 test "a read-only coil refuses a write that covers it" with scenarios {
-  map = brine_map.replace(`"coils": [`, `"coils": [{"address": 8, "point": "trip.overheat"},`)
-  with_map(map, () => {
+  map = brine().prepend("coils", `{"address": 8, "point": "trip.overheat"}`)
+  with_server(map, () => {
     exchange("01 0008 0001", "01 01 00")
     exchange("0F 0000 0009 02 01 00", "8F 02")
     expect read("a", holding, 0, 1) == [0]
@@ -332,7 +338,7 @@ test "a read-only coil refuses a write that covers it" with scenarios {
 }
 
 test "callers who write coils and registers at once never see a mixture" with scenarios {
-  with_server(() => {
+  with_server(brine(), () => {
     seen = simulate(only: [], () => tasks.map_index(3, i => {
       caller = "caller-{i}"
       match i {
@@ -348,12 +354,8 @@ test "callers who write coils and registers at once never see a mixture" with sc
   })
 }
 
-fn with_litres(litres: Int, scenario: fn()) {
-  with_map(brine_map.replace(`"litres": 0`, "\"litres\": {litres}"), scenario)
-}
-
 test "an empty tank's lamps say that the heater will be refused" with scenarios {
-  with_server(() => {
+  with_server(brine(), () => {
     exchange("02 0000 000A", "02 02 90 02")
     exchange("05 0004 FF00", "85 04")
     exchange("0F 0000 0005 01 19", "8F 04")
@@ -362,7 +364,7 @@ test "an empty tank's lamps say that the heater will be refused" with scenarios 
 }
 
 test "one write of coils resets a trip and restarts what it stopped" with scenarios {
-  with_litres(950, () => {
+  with_server(brine(litres: 950), () => {
     exchange("02 0000 000A", "02 02 49 01")
     exchange("05 0005 FF00", "85 04")
     exchange("05 0002 FF00", "05 0002 FF00")
@@ -374,7 +376,7 @@ test "one write of coils resets a trip and restarts what it stopped" with scenar
 }
 
 test "a switch follows the level while nobody is watching" with scenarios {
-  with_litres(790, () => {
+  with_server(brine(litres: 790), () => {
     exchange("02 0008 0001", "02 01 00")
     exchange("0F 0000 0003 01 01", "0F 0000 0003")
     wait(2s)
@@ -387,7 +389,7 @@ test "a switch follows the level while nobody is watching" with scenarios {
 }
 
 test "coils meet the interlocks at the heater's edge" with scenarios {
-  with_litres(201, () => {
+  with_server(brine(litres: 201), () => {
     exchange("02 0000 000A", "02 02 C0 00")
     exchange("0F 0002 0003 01 05", "8F 04")
     expect read("a", holding, 2, 1) == [0]
@@ -399,21 +401,17 @@ test "coils meet the interlocks at the heater's edge" with scenarios {
   })
 }
 
-const filling = `"fill_gaps": true,`
-
-// The sample map from 850 litres, with this text before `plant`.
-fn block_map(setting: Str = filling) -> List<u8> {
-  brine_map.replace(`"litres": 0`, `"litres": 850`).replace(`"plant":`, setting + `"plant":`)
-}
+fn filled_map() -> MapJson { brine(litres: 850).set("fill_gaps", "true") }
 
 test "a block of readings has 0 in its gaps" with scenarios {
-  with_map(block_map(), () => {
+  with_server(filled_map(), () => {
     exchange("04 0000 000A", "04 14 2134 000C F850 41A0 0000 0000 0000 0000 0000 0000")
   })
 }
 
 test "a block with a gap is refused if `fill_gaps` is false or left out" with scenarios {
-  with_map(block_map(each(`"fill_gaps": false,`, "")), () => {
+  map = brine(litres: 850)
+  with_server(each(map.set("fill_gaps", "false"), map), () => {
     exchange("04 0000 000A", "84 02")
     exchange("03 0000 000A", "83 02")
     exchange("02 0000 0018", "82 02")
@@ -422,10 +420,12 @@ test "a block with a gap is refused if `fill_gaps` is false or left out" with sc
 }
 
 test "gaps between entries are filled, but half of a value is no gap" with scenarios {
-  added = `{"address": 10, "point": "level", "type": "uint16"},`
-    + `{"address": 12, "point": "volume", "type": "uint32", "scale": 1000,`
-    + `"word_order": "low_first"},`
-  with_map(block_map().replace(`"input": [`, `"input": [` + added), () => {
+  volume =
+    `{"address": 12, "point": "volume", "type": "uint32", "scale": 1000, "word_order": "low_first"}`
+  map = filled_map()
+    .prepend("input", volume)
+    .prepend("input", `{"address": 10, "point": "level", "type": "uint16"}`)
+  with_server(map, () => {
     exchange("04 0007 0009", "04 12 0000 0000 0000 0055 0000 F850 000C 0000 0000")
     exchange("04 0008 0003", "04 06 0000 0000 0055")
     exchange("04 0008 0005", "84 02")
@@ -435,14 +435,14 @@ test "gaps between entries are filled, but half of a value is no gap" with scena
 }
 
 test "a block of settings shows what was written" with scenarios {
-  with_map(block_map(), () => {
+  with_server(filled_map(), () => {
     exchange("06 0003 01F4", "06 0003 01F4")
     exchange("03 0000 000A", "03 14 0000 0000 0000 01F4 0000 0000 0000 0000 0000 0000")
   })
 }
 
 test "a block of registers can reach the last address, but not pass it" with scenarios {
-  with_map(block_map(), () => {
+  with_server(filled_map(), () => {
     exchange("04 FF83 007D", "04 FA" + "00".repeat(250))
     exchange("04 FF84 007D", "84 02")
     exchange("04 0100 007E", "84 03")
@@ -451,7 +451,7 @@ test "a block of registers can reach the last address, but not pass it" with sce
 }
 
 test "a write to a gap in the registers is refused, and changes nothing" with scenarios {
-  with_map(block_map(), () => {
+  with_server(filled_map(), () => {
     exchange("06 0007 0000", "86 02")
     exchange("10 0006 0002 04 0000 0000", "90 02")
     exchange("10 0003 0005 0A 01F4 0000 0000 0000 0000", "90 02")
@@ -460,7 +460,7 @@ test "a write to a gap in the registers is refused, and changes nothing" with sc
 }
 
 test "a block of bits has 0 in its gaps" with scenarios {
-  with_map(block_map(), () => {
+  with_server(filled_map(), () => {
     exchange("02 0000 0018", "02 03 C0 01 00")
     exchange("05 0003 FF00", "05 0003 FF00")
     exchange("01 0000 0010", "01 02 08 00")
@@ -468,25 +468,21 @@ test "a block of bits has 0 in its gaps" with scenarios {
 }
 
 test "gaps between bits are filled" with scenarios {
-  added = `{"address": 10, "point": "ready.drain"}, {"address": 16, "point": "ready.drain"},`
-  with_map(block_map().replace(`"coils": [`, `"coils": [` + added), () => {
-    exchange("01 0008 000A", "01 02 04 01")
-  })
+  map = filled_map()
+    .prepend("coils", `{"address": 16, "point": "ready.drain"}`)
+    .prepend("coils", `{"address": 10, "point": "ready.drain"}`)
+  with_server(map, () => { exchange("01 0008 000A", "01 02 04 01") })
 }
 
 test "`coils` can be left out, and reads as 0" with scenarios {
-  map = block_map()
-  coils_at = map.find_bytes(`"coils"`) else panic("no coils")
-  discrete_at = map.find_bytes(`"discrete"`) else panic("no discrete inputs")
-  with_map(concat([map[..coils_at], map[discrete_at..]]), () => {
-    exchange("01 0000 0009", "01 02 00 00")
-  })
+  with_server(filled_map().without(["coils"]), () => { exchange("01 0000 0009", "01 02 00 00") })
 }
 
 test "a list that's empty or left out is one long gap" with scenarios {
-  (before_lists, _) = block_map().cut_bytes(",\n  \"holding\"")
-  lists = each("", `, "holding": [], "input": [], "coils": [], "discrete": []`)
-  with_map(concat([before_lists, lists, "}"]), () => {
+  lists = ["holding", "input", "coils", "discrete"]
+  var emptied = filled_map()
+  for list in lists { emptied = emptied.set(list, "[]") }
+  with_server(each(emptied, filled_map().without(lists)), () => {
     exchange("01 0000 0009", "01 02 00 00")
     exchange("02 0000 0009", "02 02 00 00")
     exchange("03 0000 0002", "03 04 0000 0000")
@@ -495,7 +491,7 @@ test "a list that's empty or left out is one long gap" with scenarios {
 }
 
 test "a block of bits can reach the last address, but not pass it" with scenarios {
-  with_map(block_map(), () => {
+  with_server(filled_map(), () => {
     exchange("02 FFFF 0001", "02 01 00")
     exchange("02 FFFF 0002", "82 02")
     exchange("01 F830 07D0", "01 FA" + "00".repeat(250))
@@ -505,7 +501,7 @@ test "a block of bits can reach the last address, but not pass it" with scenario
 }
 
 test "a write to a gap in the coils is refused, and changes nothing" with scenarios {
-  with_map(block_map(), () => {
+  with_server(filled_map(), () => {
     exchange("05 0008 0000", "85 02")
     exchange("0F 0000 0009 02 01 00", "8F 02")
     exchange("01 0000 0009", "01 02 00 00")
@@ -522,8 +518,8 @@ fn expect_readings(words: [u16], litres: Int, concentration: F64, celsius: F64) 
 // Runs the brine for 20 ticks, drains it, and leaves the tank empty and stirred for 600 more. The
 // scenario gets the readings of the last litre. Each request takes a tick, on top of the waits.
 fn with_emptied_tank(scenario: fn([u16])) {
-  added = `{"address": 10, "point": "concentration", "on_at": 10, "off_at": 5},`
-  with_map(brine_map.replace(`"discrete": [`, `"discrete": [` + added), () => {
+  switch = `{"address": 10, "point": "concentration", "on_at": 10, "off_at": 5}`
+  with_server(brine().prepend("discrete", switch), () => {
     expect ask("b", hex("06 0001 03E8")) == hex("06 0001 03E8")
     wait(1.9s)
     write("b", 1, [0, 1000])
@@ -554,16 +550,14 @@ test "the readings of a tank that's filled again go on from where they stood" wi
 }
 
 // The water's coil opens it this far, and input register 8 shows its opening in hundredths.
-fn map_with_water_on(percent: Str) -> List<u8> {
-  added = `{"address": 8, "point": "inlet.water", "type": "uint16", "scale": 100},`
-  brine_map
-    .replace(`"inlet.water"}`, `"inlet.water", "on": ` + percent + "}")
-    .replace(`"input": [`, `"input": [` + added)
+fn map_with_water_on(percent: Str) -> MapJson {
+  brine()
+    .set("coils.0.on", percent)
+    .prepend("input", `{"address": 8, "point": "inlet.water", "type": "uint16", "scale": 100}`)
 }
 
 test "writing back a coarse register doesn't move its valve" with scenarios {
-  water = `"inlet.water", "type": "uint16", "scale": `
-  with_map(map_with_water_on("12.5").replace(water + "10}", water + "1}"), () => {
+  with_server(map_with_water_on("12.5").set("holding.0.scale", "1"), () => {
     exchange("05 0000 FF00", "05 0000 FF00")
     exchange("03 0000 0004", "03 08 000D 0000 0000 0000")
     exchange("10 0000 0004 08 000D 0000 0000 01F4", "10 0000 0004")
@@ -578,10 +572,7 @@ test "writing back a coarse register doesn't move its valve" with scenarios {
 }
 
 test "writing back the heater's own reading doesn't count as turning it up" with scenarios {
-  map = brine_map
-    .replace(`"litres": 0`, `"litres": 201`)
-    .replace(`"heater"}`, `"heater", "on": 33.4}`)
-  with_map(map, () => {
+  with_server(brine(litres: 201).set("coils.4.on", "33.4"), () => {
     exchange("05 0004 FF00", "05 0004 FF00")
     exchange("03 0002 0004", "03 08 0000 0000 4205 999A")
     exchange("10 0002 0004 08 03E8 0000 4205 999B", "90 04")
@@ -591,7 +582,7 @@ test "writing back the heater's own reading doesn't count as turning it up" with
 }
 
 test "writing back what reads as 0% shuts the valve" with scenarios {
-  with_map(map_with_water_on("0.04"), () => {
+  with_server(map_with_water_on("0.04"), () => {
     exchange("05 0000 FF00", "05 0000 FF00")
     exchange("03 0000 0001", "03 02 0000")
     exchange("06 0000 0000", "06 0000 0000")
@@ -600,7 +591,7 @@ test "writing back what reads as 0% shuts the valve" with scenarios {
 }
 
 test "writing back what reads as 100% opens the valve fully" with scenarios {
-  with_map(map_with_water_on("99.96"), () => {
+  with_server(map_with_water_on("99.96"), () => {
     exchange("05 0000 FF00", "05 0000 FF00")
     exchange("03 0000 0001", "03 02 03E8")
     exchange("06 0000 03E8", "06 0000 03E8")
@@ -609,7 +600,7 @@ test "writing back what reads as 100% opens the valve fully" with scenarios {
 }
 
 test "a float with its words swapped doesn't turn the heater off" with scenarios {
-  with_litres(850, () => {
+  with_server(brine(litres: 850), () => {
     exchange("05 0004 FF00", "05 0004 FF00")
     exchange("10 0004 0002 04 0000 4248", "90 03")
     exchange("10 0004 0002 04 999A 4205", "90 03")
@@ -619,7 +610,7 @@ test "a float with its words swapped doesn't turn the heater off" with scenarios
 }
 
 test "no whole percent with its words swapped seems to get past the interlock" with scenarios {
-  with_server(() => {
+  with_server(brine(), () => {
     for percent in 1..=100 {
       expect ask("a", write_request(4, float_words(F32(percent)).reversed())) == [0x90, 3]
     }
@@ -627,7 +618,7 @@ test "no whole percent with its words swapped seems to get past the interlock" w
 }
 
 test "a millionth of a percent is on, and -0 is off" with scenarios {
-  with_litres(850, () => {
+  with_server(brine(litres: 850), () => {
     exchange("10 0004 0002 04 3586 37BD", "10 0004 0002")
     exchange("01 0004 0001", "01 01 01")
     exchange("10 0004 0002 04 8000 0000", "10 0004 0002")
