@@ -1,10 +1,9 @@
 // These tests run the real main on a simulated network and clock, so a wait takes no time and a
 // race can be repeated.
-import codec
 import tasks
 import server/scenarios { checkpoint, close, move_clock, send_sigterm, start, wait, write_bytes }
 import ./scenes/maps { MapJson, brine }
-import ./wire { float_of, float_words, join_words }
+import ./wire { float_of, float_words, from_hex, join_words, reply_words, words_hex }
 
 const arguments: List<Text> = ["--listen", "127.0.0.1:8090", "--map", "map.json"]
 
@@ -27,59 +26,55 @@ fn expect_refused(map_text: Str, message: Str) {
   })
 }
 
-fn frame(transaction: u8, body: [u8]) -> List<u8> {
+// Requests and replies are written in hex, without their headers. This adds one.
+fn frame(transaction: u8, body: Str) -> List<u8> { with_header(transaction, from_hex(body)) }
+
+fn with_header(transaction: u8, body: [u8]) -> List<u8> {
   concat([[0, transaction, 0, 0, 0, u8(body.size + 1), 1], body])
 }
 
-// Sends a request on the named connection, which stays open, and returns the reply's body.
-fn ask(connection: Str, body: [u8]) -> List<u8> {
-  reply = write_bytes(connection, frame(9, body), 1s).bytes()
-  expect reply == frame(9, reply[7..])
+// Sends a request on the caller's connection, which stays open, and returns the reply's body. That
+// takes 100 ms, so the tank ticks once after each request.
+fn ask(request: Str, caller: Str = "a") -> List<u8> {
+  reply = write_bytes(caller, frame(9, request), 1s).bytes()
+  expect reply == with_header(9, reply[7..])
   reply[7..]
 }
 
-fn write_request(address: u8, words: [u16]) -> List<u8> {
-  var body: List<u8> = [16, 0, address, 0, u8(words.size), u8(2 * words.size)]
-  for word in words { body.put_be16(word) }
-  body
+fn exchange(request: Str, reply: Str, caller: Str = "a") {
+  expect ask(request, caller) == from_hex(reply)
 }
 
-fn write(connection: Str, address: u8, words: [u16]) {
-  expect ask(connection, write_request(address, words)) == [16, 0, address, 0, u8(words.size)]
+// Sends a read of registers, which has to succeed.
+fn read_words(request: Str, caller: Str = "a") -> List<u16> {
+  sent = from_hex(request)
+  reply = ask(request, caller)
+  expect reply[..2] == [sent[0], 2 * sent[4]]
+  reply_words(reply)
 }
-
-fn read(connection: Str, function: u8, address: u8, count: u8) -> List<u16> {
-  reply = ask(connection, [function, 0, address, 0, count])
-  expect reply[..2] == [function, 2 * count] and reply.size == 2 + 2 * count
-  List.filled_by(count, i => reply.be16(2 + 2 * i) else panic("the size was checked"))
-}
-
-const holding: u8 = 3
-const input: u8 = 4
-const read_level: List<u8> = [4, 0, 0, 0, 1]
 
 test "an exception leaves the connection open" with scenarios {
   with_server(brine(), () => {
-    expect ask("a", [7, 0, 0, 0, 1]) == [0x87, 1]
-    expect ask("a", [4, 0x10, 0, 0, 1]) == [0x84, 2]
-    expect ask("a", [4, 0, 0, 0, 0]) == [0x84, 3]
-    expect ask("a", read_level) == [4, 2, 0, 0]
+    exchange("07 0000 0001", "87 01")
+    exchange("04 1000 0001", "84 02")
+    exchange("04 0000 0000", "84 03")
+    exchange("04 0000 0001", "04 02 0000")
   })
 }
 
 test "frames are answered in order, however they're split" with scenarios {
   with_server(brine(), () => {
-    requests = frame(1, read_level) + frame(2, [0x2B])
+    requests = frame(1, "04 0000 0001") + frame(2, "2B")
     at = each(1, 7, 11, 12, 19)
     first = write_bytes("a", requests[..at], 1s).bytes()
     second = write_bytes("a", requests[at..], 1s).bytes()
-    expect first + second == frame(1, [4, 2, 0, 0]) + frame(2, [0xAB, 1])
+    expect first + second == frame(1, "04 02 0000") + frame(2, "AB 01")
   })
 }
 
 test "a header that isn't Modbus closes the connection" with scenarios {
   with_server(brine(), () => {
-    reply = write_bytes("a", concat([[0, 1, 0, 7, 0, 6, 1], read_level]), 1s)
+    reply = write_bytes("a", from_hex("0001 0007 0006 01 04 0000 0001"), 1s)
     expect reply.bytes().is_empty() and reply.is_closed()
   })
 }
@@ -93,22 +88,22 @@ fn is_closed(connection: Str) -> Bool {
 
 test "a minute of silence closes a connection, with no reply" with scenarios {
   // It falls silent before a request, after one, within a header or within a body.
-  request = frame(1, write_request(0, [1, 2, 3]))
-  sent = each(frame(1, read_level), [], request[..3], request[..request.size - 1])
+  request = frame(1, "10 0000 0003 06 0001 0002 0003")
+  sent = each(frame(1, "04 0000 0001"), [], request[..3], request[..request.size - 1])
   with_server(brine(), () => {
     _ = write_bytes("a", sent, 100ms)
     wait(59s)
     expect not is_closed("a")
     wait(2s)
     expect is_closed("a")
-    expect read("b", holding, 0, 3) == [0, 0, 0]
+    exchange("03 0000 0003", "03 06 0000 0000 0000", caller: "b")
   })
 }
 
 test "a caller who asks within each minute stays connected" with scenarios {
   with_server(brine(), () => {
     for _ in 0..5 {
-      expect ask("a", read_level) == [4, 2, 0, 0]
+      exchange("04 0000 0001", "04 02 0000")
       wait(59s)
       expect not is_closed("a")
     }
@@ -117,17 +112,17 @@ test "a caller who asks within each minute stays connected" with scenarios {
 
 test "every unit id reaches the same tank" with scenarios {
   with_server(brine(), () => {
-    for unit in [u8(0), 1, 17, 247, 255] {
-      request: List<u8> = [0, 1, 0, 0, 0, 6, unit, 6, 0, 3, 0, unit]
+    for unit in ["00", "01", "11", "F7", "FF"] {
+      request = from_hex("0001 0000 0006 {unit} 06 0003 00{unit}")
       expect write_bytes("a", request, 1s).bytes() == request
-      expect read("b", holding, 3, 1) == [u16(unit)]
+      exchange("03 0003 0001", "03 02 00{unit}", caller: "b")
     }
   })
 }
 
 test "a shutdown doesn't wait for an idle caller" with scenarios {
   with_server(brine(), () => {
-    expect ask("a", read_level) == [4, 2, 0, 0]
+    exchange("04 0000 0001", "04 02 0000")
     since = checkpoint()
     send_sigterm()
     expect since.exit_codes() == [0]
@@ -137,9 +132,9 @@ test "a shutdown doesn't wait for an idle caller" with scenarios {
 
 test "the map file decides what the registers hold" with scenarios {
   with_server(brine(), () => {
-    expect ask("a", [4, 0, 3, 0, 2]) == [4, 4, 0x41, 0xA0, 0, 0]  // 20 °C
-    expect ask("a", [3, 0, 3, 0, 3]) == [3, 6, 0, 0, 0, 0, 0, 0]
-    expect ask("a", [4, 0, 3, 0, 1]) == [0x84, 2]
+    exchange("04 0003 0002", "04 04 41A0 0000")  // 20 °C
+    exchange("03 0003 0003", "03 06 0000 0000 0000")
+    exchange("04 0003 0001", "84 02")
   })
 }
 
@@ -188,7 +183,7 @@ test "a plant can have 1,000 inlets, and no more" with scenarios {
   }
 
   if count == 1000 {
-    with_server(map, () => { expect ask("a", read_level) == [4, 2, 0, 0] })
+    with_server(map, () => exchange("04 0000 0001", "04 02 0000"))
   } else {
     expect_refused(map.text(), "at most 1,000 inlets")
   }
@@ -196,18 +191,18 @@ test "a plant can have 1,000 inlets, and no more" with scenarios {
 
 test "callers share one tank, and a refused write leaves it alone" with scenarios {
   with_server(brine(), () => {
-    expect ask("a", [6, 0, 3, 1, 0xF4]) == [6, 0, 3, 1, 0xF4]
-    expect ask("a", write_request(0, [1000, 0, 0, 0, 0x42C8, 0])) == [0x90, 4]
-    expect read("b", holding, 0, 7) == [0, 0, 0, 500, 0, 0, 0]
+    exchange("06 0003 01F4", "06 0003 01F4")
+    exchange("10 0000 0006 0C 03E8 0000 0000 0000 42C8 0000", "90 04")
+    exchange("03 0000 0007", "03 0E 0000 0000 0000 01F4 0000 0000 0000", caller: "b")
   })
 }
 
 test "a write that's cut off changes nothing" with scenarios {
   with_server(brine(), () => {
-    request = frame(1, write_request(0, [1, 2, 3]))
+    request = frame(1, "10 0000 0003 06 0001 0002 0003")
     _ = write_bytes("a", request[..request.size - 1], 1s)
     close("a")
-    expect read("b", holding, 0, 3) == [0, 0, 0]
+    exchange("03 0000 0003", "03 06 0000 0000 0000", caller: "b")
   })
 }
 
@@ -215,8 +210,9 @@ test "a write that's cut off changes nothing" with scenarios {
 test "callers who write at once never see a mixture of their writes" with scenarios {
   with_server(brine(), () => {
     seen = simulate(only: [], () => tasks.map_index(3, i => {
-      write("caller-{i}", 0, [u16(i + 1); 4])
-      read("caller-{i}", holding, 0, 4)
+      caller = "caller-{i}"
+      exchange("10 0000 0004 08 {words_hex([u16(i + 1); 4])}", "10 0000 0004", caller)
+      read_words("03 0000 0004", caller)
     }))
 
     for words in seen { expect words[0] > 0 and words == [words[0]; 4] }
@@ -225,50 +221,54 @@ test "callers who write at once never see a mixture of their writes" with scenar
 
 test "a batch is filled, blended, heated and drained until the heater trips" with scenarios {
   with_server(brine(), () => {
-    write("a", 0, [500, 1000, 0, 1000])  // That's 300 litres a minute each of water and brine.
+    // The water and the brine each run at 300 litres a minute.
+    exchange("10 0000 0004 08 01F4 03E8 0000 03E8", "10 0000 0004")
     wait(30s)
-    write("a", 0, [0, 0, 0, 1000, 0x42C8, 0])
+    exchange("10 0000 0006 0C 0000 0000 0000 03E8 42C8 0000", "10 0000 0006")
     wait(30s)
 
     // 400 kW for 30 s warms 301 litres by 9.5 degrees, and the probe is about 3 s behind.
-    words = read("a", input, 0, 8)
+    words = read_words("04 0000 0008")
     expect words[0] == 3010 and join_words(words[1], words[2]) == 301_000 and words[7] == 0
     expect float_of(words[3], words[4]).is_near(28.6, 0.1)
     expect float_of(words[6], words[5]).is_near(12, 0.001)
 
-    write("a", 2, [1000])
+    exchange("10 0002 0001 02 03E8", "10 0002 0001")
     wait(30s)
-    expect read("a", input, 7, 1) == [2] and read("a", holding, 4, 2) == [0, 0]
-    expect ask("a", write_request(6, [2])) == [0x90, 4]
+    exchange("04 0007 0001", "04 02 0002")
+    exchange("03 0004 0002", "03 04 0000 0000")
+    exchange("10 0006 0001 02 0002", "90 04")
 
-    write("a", 0, [1000, 0, 0])
+    exchange("10 0000 0003 06 03E8 0000 0000", "10 0000 0003")
     wait(30s)
-    expect read("a", input, 7, 1) == [2]
-    write("a", 4, [0x42C8, 0, 2])
-    expect read("a", input, 7, 1) == [0] and read("a", holding, 4, 2) == [0x42C8, 0]
+    exchange("04 0007 0001", "04 02 0002")
+    exchange("10 0004 0003 06 42C8 0000 0002", "10 0004 0003")
+    exchange("04 0007 0001", "04 02 0000")
+    exchange("03 0004 0002", "03 04 42C8 0000")
   })
 }
 
 test "the tank runs with nobody connected, and ignores the date" with scenarios {
   with_server(brine(), () => {
-    write("a", 0, [1000])
+    exchange("10 0000 0001 02 03E8", "10 0000 0001")
     close("a")
     move_clock(-1h)
     wait(2m)
-    expect read("b", input, 0, 1) == [9500] and read("b", input, 7, 1) == [1]
+    exchange("04 0000 0001", "04 02 251C", caller: "b")  // 95%
+    exchange("04 0007 0001", "04 02 0001", caller: "b")
   })
 }
 
 // The volume's high word changes at 65.536 litres, which the tank passes during these reads.
 test "callers who read a filling tank at once each see one instant" with scenarios {
   with_server(brine(), () => {
-    write("a", 0, [1000, 1000])
+    exchange("10 0000 0002 04 03E8 03E8", "10 0000 0002")
     wait(4s)
     simulate(only: [], () => {
       _ = tasks.map_index(
         3,
         i => for _ in 0..6 {
-          words = read("caller-{i}", input, 0, 3)
+          words = read_words("04 0000 0003", caller: "caller-{i}")
           expect words[0] > 0 and join_words(words[1], words[2]) == 100 * Int(words[0])
         },
       )
@@ -276,17 +276,10 @@ test "callers who read a filling tank at once each see one instant" with scenari
   })
 }
 
-fn hex(digits: Str) -> List<u8> {
-  codec.from_hex(digits.replace(" ", "")) else panic("not hex")
-}
-
-// The request and the reply are in hex, without their headers.
-fn exchange(request: Str, reply: Str) { expect ask("a", hex(request)) == hex(reply) }
-
 test "bits show what registers have done" with scenarios {
   with_server(brine(), () => {
     exchange("02 0000 0006", "02 01 10")
-    write("b", 0, [1000, 0, 0, 1])
+    exchange("10 0000 0004 08 03E8 0000 0000 0001", "10 0000 0004", caller: "b")
     exchange("01 0000 0008", "01 01 09")
     wait(50s)
     exchange("02 0000 0006", "02 01 00")
@@ -300,19 +293,19 @@ test "a map with neither list of bits still loads" with scenarios {
   with_server(brine().without(["coils", "discrete"]), () => {
     exchange("01 0000 0001", "81 02")
     exchange("02 0000 0001", "82 02")
-    expect ask("a", read_level) == [4, 2, 0, 0]
+    exchange("04 0000 0001", "04 02 0000")
   })
 }
 
 test "coils work beside registers" with scenarios {
   with_server(brine(), () => {
     exchange("05 0001 FF00", "05 0001 FF00")
-    write("a", 0, [350])
+    exchange("10 0000 0001 02 015E", "10 0000 0001")
     exchange("01 0000 0008", "01 01 03")
     exchange("0F 0000 0008 01 03", "0F 0000 0008")
-    expect read("a", holding, 0, 2) == [350, 500]
+    exchange("03 0000 0002", "03 04 015E 01F4")
     exchange("05 0000 0000", "05 0000 0000")
-    expect read("a", holding, 0, 2) == [0, 500]
+    exchange("03 0000 0002", "03 04 0000 01F4")
   })
 }
 
@@ -333,7 +326,7 @@ test "a read-only coil refuses a write that covers it" with scenarios {
   with_server(map, () => {
     exchange("01 0008 0001", "01 01 00")
     exchange("0F 0000 0009 02 01 00", "8F 02")
-    expect read("a", holding, 0, 1) == [0]
+    exchange("03 0000 0001", "03 02 0000")
   })
 }
 
@@ -342,12 +335,12 @@ test "callers who write coils and registers at once never see a mixture" with sc
     seen = simulate(only: [], () => tasks.map_index(3, i => {
       caller = "caller-{i}"
       match i {
-        0 => expect ask(caller, hex("0F 0000 0004 01 05")) == hex("0F 0000 0004")
-        1 => expect ask(caller, hex("0F 0000 0004 01 0A")) == hex("0F 0000 0004")
-        else => write(caller, 0, [1, 1, 0, 0])
+        0 => exchange("0F 0000 0004 01 05", "0F 0000 0004", caller)
+        1 => exchange("0F 0000 0004 01 0A", "0F 0000 0004", caller)
+        else => exchange("10 0000 0004 08 0001 0001 0000 0000", "10 0000 0004", caller)
       }
 
-      ask(caller, hex("01 0000 0004"))
+      ask("01 0000 0004", caller)
     }))
 
     for reply in seen { expect reply is [1, 1, 0x05 | 0x0A | 0x03] }
@@ -392,7 +385,7 @@ test "coils meet the interlocks at the heater's edge" with scenarios {
   with_server(brine(litres: 201), () => {
     exchange("02 0000 000A", "02 02 C0 00")
     exchange("0F 0002 0003 01 05", "8F 04")
-    expect read("a", holding, 2, 1) == [0]
+    exchange("03 0002 0001", "03 02 0000")
     exchange("05 0004 FF00", "05 0004 FF00")
     exchange("05 0002 FF00", "05 0002 FF00")
     wait(500ms)
@@ -520,12 +513,12 @@ fn expect_readings(words: [u16], litres: Int, concentration: F64, celsius: F64) 
 fn with_emptied_tank(scenario: fn([u16])) {
   switch = `{"address": 10, "point": "concentration", "on_at": 10, "off_at": 5}`
   with_server(brine().prepend("discrete", switch), () => {
-    expect ask("b", hex("06 0001 03E8")) == hex("06 0001 03E8")
+    exchange("06 0001 03E8", "06 0001 03E8", caller: "b")
     wait(1.9s)
-    write("b", 1, [0, 1000])
+    exchange("10 0001 0002 04 0000 03E8", "10 0001 0002", caller: "b")
     wait(500ms)
-    last_litre = read("b", input, 0, 7)
-    write("b", 2, [0, 1000])
+    last_litre = read_words("04 0000 0007", caller: "b")
+    exchange("10 0002 0002 04 0000 03E8", "10 0002 0002", caller: "b")
     wait(59.9s)  // The silence closes "b", so the scenario uses "a".
     scenario(last_litre)
   })
@@ -534,7 +527,7 @@ fn with_emptied_tank(scenario: fn([u16])) {
 test "an empty tank keeps its concentration, and cools toward the room" with scenarios {
   with_emptied_tank(last_litre => {
     expect_readings(last_litre, litres: 1, concentration: 1.0186, celsius: 20.2122)
-    empty = read("a", input, 0, 7)
+    empty = read_words("04 0000 0007")
     expect_readings(empty, litres: 0, concentration: 1.0186, celsius: 20.2087)
     expect empty[5..] == last_litre[5..]
     exchange("02 000A 0001", "02 01 00")
@@ -545,7 +538,7 @@ test "the readings of a tank that's filled again go on from where they stood" wi
   with_emptied_tank(_ => {
     exchange("06 0000 03E8", "06 0000 03E8")
     wait(2.9s)
-    expect_readings(read("a", input, 0, 7), litres: 30, concentration: 0.3684, celsius: 16.8846)
+    expect_readings(read_words("04 0000 0007"), litres: 30, concentration: 0.3684, celsius: 16.8846)
   })
 }
 
@@ -612,7 +605,8 @@ test "a float with its words swapped doesn't turn the heater off" with scenarios
 test "no whole percent with its words swapped seems to get past the interlock" with scenarios {
   with_server(brine(), () => {
     for percent in 1..=100 {
-      expect ask("a", write_request(4, float_words(F32(percent)).reversed())) == [0x90, 3]
+      swapped = float_words(F32(percent)).reversed()
+      exchange("10 0004 0002 04 {words_hex(swapped)}", "90 03")
     }
   })
 }

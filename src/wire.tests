@@ -1,4 +1,5 @@
-// How tests turn numbers into registers and back. None of it uses the code that they test.
+// How tests turn numbers into registers or hex, and back. None of it uses the code under test.
+import codec
 
 pub fn join_words(high: u16, low: u16) -> u32 { (u32(high) << 16) | u32(low) }
 
@@ -18,3 +19,10 @@ pub fn reply_words(reply: [u8]) -> List<u16> {
   expect reply[1] == reply.size - 2
   reply[2..].chunks(2).map(pair => pair.be16(0) else panic("half of a register"))
 }
+
+// Spaces are ignored.
+pub fn from_hex(digits: Str) -> List<u8> {
+  codec.from_hex(digits.replace(" ", "")) else panic("{digits} isn't hex")
+}
+
+pub fn words_hex(words: [u16]) -> Text { codec.hex(word_bytes(words)) }
