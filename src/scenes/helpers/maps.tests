@@ -1,7 +1,7 @@
 // The sample map, and changes to it. Each value is given as JSON, so that it can be a wrong one.
 import json
 
-const sample: [u8] = embed "../../maps/brine.json"
+const sample: [u8] = embed "../../../maps/brine.json"
 
 pub type MapJson { tree: json.Tree }
 
