@@ -14,12 +14,13 @@ pub fn with_server(map: MapJson, scenario: fn()) {
   )
 }
 
-// The server has to exit with 2 on this map file, and log the message.
-pub fn expect_refused(map_text: Str, message: Str) {
+// The server has to exit with 2 on this map file, and log the message but none of `unlogged`.
+pub fn expect_refused(map_text: Str, message: Str, unlogged: [Str] = []) {
   scenarios.run(main, autostart: false, files: [("map.json", map_text)], () => {
     since = checkpoint()
     start(arguments)
     expect since.exit_codes() == [2]
     expect since.was_logged(message)
+    for other in unlogged { expect not since.was_logged(other) }
   })
 }

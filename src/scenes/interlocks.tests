@@ -37,3 +37,33 @@ test "one write of coils resets a trip and restarts what it stopped" with scenar
     exchange("02 0000 000A", "02 02 C0 01")
   })
 }
+
+test "a heater can be turned down by the write that's about to uncover it" with scenarios {
+  with_server(brine(litres: 201), () => {
+    exchange("05 0004 FF00", "05 0004 FF00")
+    exchange("10 0002 0004 08 03E8 0000 4248 0000", "10 0002 0004")
+    exchange("04 0007 0001", "04 02 0002")
+    exchange("03 0002 0004", "03 08 03E8 0000 0000 0000")
+  })
+}
+
+test "a hot inlet trips the overheat, and goes on running" with scenarios {
+  with_server(brine().set("plant.inlets.0.celsius", "90"), () => {
+    exchange("05 0000 FF00", "05 0000 FF00")
+    wait(900ms)
+    exchange("04 0007 0001", "04 02 0004")
+    exchange("01 0000 0008", "01 01 01")
+    exchange("05 0007 FF00", "85 04")
+  })
+}
+
+test "an empty tank's overheat can be reset once its last liquid would have cooled" with scenarios {
+  with_server(brine().set("plant.start.celsius", "86"), () => {
+    exchange("04 0007 0001", "04 02 0004")
+    wait(53.9s)
+    exchange("06 0006 0004", "86 04")
+    wait(1.9s)
+    exchange("06 0006 0004", "06 0006 0004")
+    exchange("04 0007 0001", "04 02 0000")
+  })
+}

@@ -59,6 +59,25 @@ test "a bad map file stops the start, and the log says why" with scenarios {
   expect_refused(brine().set(path, value).text(), message)
 }
 
+test "only the first bad entry is reported, list by list" with scenarios {
+  bad_entries = [
+    ("holding", `{"address": 5, "point": "level", "type": "uint16"}`),
+    ("input", `{"address": 8, "point": "reset", "type": "uint16"}`),
+    ("coils", `{"address": 8, "point": "level"}`),
+    ("discrete", `{"address": 9, "point": "drain"}`),
+  ]
+  messages = [
+    "holding register 5, level: it shares a register with an earlier entry",
+    "input register 8, reset: it has to be a holding register, since it's only for writing",
+    "coil 8, level: a switch needs both `on_at` and `off_at`",
+    "discrete input 9, drain: it shares its address with an earlier entry",
+  ]
+  first = each(0..4)
+  var map = brine()
+  for (list, entry) in bad_entries[first..] { map = map.append(list, entry) }
+  expect_refused(map.text(), messages[first], unlogged: messages[first + 1..])
+}
+
 test "an entry that can't be read is named by its line" with scenarios {
   (entry, message) = each(
     (

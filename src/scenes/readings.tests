@@ -68,6 +68,16 @@ test "the tank runs with nobody connected, and ignores the date" with scenarios 
   })
 }
 
+test "while the drain outruns the water, the tank holds one tick's inflow" with scenarios {
+  with_server(brine(), () => {
+    exchange("10 0000 0003 06 03E8 0000 03E8", "10 0000 0003")
+    wait(900ms)
+    exchange("04 0001 0002", "04 04 0000 03E8")
+    exchange("06 0000 0000", "06 0000 0000")
+    exchange("04 0001 0002", "04 04 0000 0000")
+  })
+}
+
 test "an empty tank keeps its concentration, and cools toward the room" with scenarios {
   with_emptied_tank(last_litre => {
     expect_readings(last_litre, litres: 1, concentration: 1.0186, celsius: 20.2122)
@@ -83,5 +93,14 @@ test "the readings of a tank that's filled again go on from where they stood" wi
     exchange("06 0000 03E8", "06 0000 03E8")
     wait(2.9s)
     expect_readings(read_words("04 0000 0007"), litres: 30, concentration: 0.3684, celsius: 16.8846)
+  })
+}
+
+test "a cold, empty tank warms toward the room" with scenarios {
+  start = `{"litres": 0, "celsius": 10, "concentration": 5}`
+  with_server(brine().set("plant.start", start), () => {
+    wait(60s)
+    expect_readings(read_words("04 0000 0007"), litres: 0, concentration: 5, celsius: 10.1653)
+    exchange("04 0005 0002", "04 04 0000 40A0")
   })
 }

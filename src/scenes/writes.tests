@@ -12,6 +12,30 @@ fn map_with_water_on(percent: Str) -> MapJson {
     .prepend("input", `{"address": 8, "point": "inlet.water", "type": "uint16", "scale": 100}`)
 }
 
+test "a write is judged by its form, then its addresses, values and interlocks" with scenarios {
+  with_server(brine(), () => {
+    exchange("10 0009 0001 04 0000 0000", "90 03")  // A bad form, and a bad address
+    exchange("10 0003 0002 04 03E9 42C8", "90 02")  // Half of the heater, and a bad value
+
+    // The heater is uncovered, and the first two have a bad value before or after it.
+    exchange("10 0003 0003 06 03E9 42C8 0000", "90 03")
+    exchange("10 0004 0003 06 42C8 0000 0008", "90 03")
+    exchange("10 0003 0003 06 03E8 42C8 0000", "90 04")
+    exchange("03 0003 0003", "03 06 0000 0000 0000")
+  })
+}
+
+test "a reading can't be written back, and nor can half of a value" with scenarios {
+  level = `{"address": 7, "point": "level", "type": "uint16"}`
+  with_server(brine(litres: 850).append("holding", level), () => {
+    exchange("03 0007 0001", "03 02 0055")
+    exchange("06 0007 0055", "86 02")
+    exchange("03 0004 0002", "03 04 0000 0000")
+    exchange("06 0004 0000", "86 02")
+    exchange("06 0005 0000", "86 02")
+  })
+}
+
 test "writing back a coarse register doesn't move its valve" with scenarios {
   with_server(map_with_water_on("12.5").set("holding.0.scale", "1"), () => {
     exchange("05 0000 FF00", "05 0000 FF00")
