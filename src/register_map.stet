@@ -1,5 +1,5 @@
 // Ties register addresses to points, and reads and writes runs of them.
-part register_map/runs, register_map/reads, register_map/writes
+part register_map/reads, register_map/slots, register_map/writes
 
 import ./encoding { Encoding }
 import ./modbus { Area, Exception, ReadCount }
@@ -115,6 +115,20 @@ pub fn RegisterMap.add(edit self, area: Area, address: u16, entry: Entry) fails 
 fn RegisterMap.is_used(self, area: Area, address: Int) -> Bool {
   @entries.has((area, address))
     or (@entries.get((area, address - 1)) is some(before) and before.size() == 2)
+}
+
+// Whether the register belongs to a value that lies wholly between `start` and `end`.
+spec fn RegisterMap.is_in_whole_value(
+  self,
+  area: Area,
+  address: Int,
+  start: Int,
+  end: Int,
+) -> Bool {
+  (@entries.get((area, address)) is some(entry) and address + entry.size() <= end)
+    or (address > start
+      and @entries.get((area, address - 1)) is some(before)
+      and before.size() == 2)
 }
 
 // Whether the plant has the points and ranges that the entries were checked against.

@@ -1,23 +1,17 @@
 // Writes a run of registers, as a whole or not at all.
 part of register_map
 
-// Whether the run is whole values, and callers may write them all.
-spec fn RegisterMap.can_write(self, start: Int, count: Int) -> Bool {
-  @has_whole_values(:holding, start, count) and every offset in 0..count {
-    if @entries.get((:holding, start + offset)) is some(entry) { entry.point.is_writable() }
-  }
-}
-
-proof fn writable_at(map: RegisterMap, start: Int, count: Int, offset: Int) {
-  require map.can_write(start, count), 0 <= offset < count
-  claim if map.entries.get((:holding, start + offset)) is some(entry) { entry.point.is_writable() }
-}
-
-// What a write's words from `offset` on decode to, if a value starts there and they're in range.
-spec fn RegisterMap.value_at(self, tank: Tank, start: Int, words: [u16], offset: Int) -> Amount? {
+// The entry that starts at `offset` in a write, and its words, if they're all there.
+spec fn RegisterMap.piece_at(self, start: Int, words: [u16], offset: Int) -> (Entry, [u16])? {
   entry = try @entries.get((:holding, start + offset))
-  if not (0 <= offset <= words.size - entry.size() and @is_for(tank.plant)) { return none }
-  own_words = words[offset..offset + entry.size()]
+  if not (0 <= offset <= words.size - entry.size()) { return none }
+  (entry, words[offset..offset + entry.size()])
+}
+
+// What that piece of a write decodes to, if it's in range.
+spec fn RegisterMap.value_at(self, tank: Tank, start: Int, words: [u16], offset: Int) -> Amount? {
+  (entry, own_words) = try @piece_at(start, words, offset)
+  if not @is_for(tank.plant) { return none }
   entry.encoding.decode(own_words, entry.point.top(@plant), entry.point.value(tank))
 }
 
@@ -35,9 +29,33 @@ spec fn RegisterMap.offset_of(self, point: Point, start: Int, count: Int) -> Int
   if start <= address < start + count { address - start } else { none }
 }
 
-// Whether the write covers `reset`, and has the trip's bit there.
-spec fn RegisterMap.resets(self, trip: Trip, start: Int, words: [u16]) -> Bool {
-  @offset_of(:reset, start, words.size) is some(offset) and points.names_trip(words[offset], trip)
+// Whether the first `count` of a write's words cover `reset`, and have the trip's bit there.
+spec fn RegisterMap.resets(self, trip: Trip, start: Int, words: [u16], count: Int) -> Bool {
+  @offset_of(:reset, start, count) is some(offset)
+    and words.get(offset) is some(bits)
+    and points.names_trip(bits, trip)
+}
+
+// Whether the command asks for all that those words do, and for nothing else.
+spec fn RegisterMap.asks_for(
+  self,
+  command: Command,
+  tank: Tank,
+  start: Int,
+  words: [u16],
+  count: Int,
+) -> Bool {
+  settings_follow = every control: Control {
+    match @offset_of(:control(control), start, count) {
+      some(offset) => command.settings.get(control) is some(setting)
+        and @value_at(tank, start, words, offset) == setting
+      none => not command.settings.has(control)
+    }
+  }
+
+  settings_follow and every trip: Trip {
+    command.resets.has(trip) == @resets(trip, start, words, count)
+  }
 }
 
 // Gathers all of a write's words into one command.
@@ -53,50 +71,14 @@ fn RegisterMap.command(self, tank: Tank, start: u16, words: [u16]) -> Command fa
     succeeds
   }
 
-  // It asks for all that the words do, and for nothing else.
-  claim if succeeds {
-    every control: Control {
-      match @offset_of(:control(control), start, words.size) {
-        some(offset) => result.settings.get(control) is some(setting)
-          and @value_at(tank, start, words, offset) == setting
-        none => not result.settings.has(control)
-      }
-    }
-  }
+  claim if succeeds { @asks_for(result, tank, start, words, words.size) }
 
-  claim if succeeds {
-    every trip: Trip { result.resets.has(trip) == @resets(trip, start, words) }
-  }
-
+  // Every address is judged before any value is.
   slots = @slots(start, words.size)
-  prove every slot in slots {
-    if @can_write(start, words.size) { slot.entry.point.is_writable() }
-  } by {
-    writable_at(self, start, words.size, slot.offset)
-  }
-
-  if slots.any(slot => not slot.entry.point.is_writable()) { fail Exception.illegal_address }
-
-  prove @can_write(start, words.size)
   var command = Command {}
   for at, slot in slots {
-    spec done = end_of(slots, at)
-
     invariant every i in 0..at { @value_at(tank, start, words, slots[i].offset) is not none }
-    invariant every control: Control {
-      match @offset_of(:control(control), start, done) {
-        some(offset) => command.settings.get(control) is some(setting)
-          and @value_at(tank, start, words, offset) == setting
-        none => not command.settings.has(control)
-      }
-    }
-
-    invariant every trip: Trip {
-      command.resets.has(trip)
-        == (@offset_of(:reset, start, done) is some(offset)
-          and offset < words.size
-          and points.names_trip(words[offset], trip))
-    }
+    invariant @asks_for(command, tank, start, words, end_of(slots, at))
 
     Entry { point, encoding } = slot.entry
     own_words = words[slot.offset..slot.offset + slot.entry.size()]
@@ -143,7 +125,8 @@ pub spec fn RegisterMap.has_written(
   }
 
   trips_follow = every trip: Trip {
-    after.trips.has(trip) == (before.trips.has(trip) and not @resets(trip, start, words))
+    after.trips.has(trip)
+      == (before.trips.has(trip) and not @resets(trip, start, words, words.size))
   }
 
   controls_follow
@@ -153,12 +136,15 @@ pub spec fn RegisterMap.has_written(
     and after.probe == before.probe
 }
 
+// The piece of a write that's for this control, if there is one.
+spec fn RegisterMap.piece_for(self, control: Control, start: Int, words: [u16]) -> (Entry, [u16])? {
+  @piece_at(start, words, try @offset_of(:control(control), start, words.size))
+}
+
 // Whether the write gives the control the number that `value` reads as in its registers.
 spec fn RegisterMap.sends(self, control: Control, value: Amount, start: Int, words: [u16]) -> Bool {
-  @offset_of(:control(control), start, words.size) is some(offset)
-    and @entries.get((:holding, start + offset)) is some(entry)
-    and offset + entry.size() <= words.size
-    and entry.encoding.reads_as(value, words[offset..offset + entry.size()])
+  @piece_for(control, start, words) is some((entry, own_words))
+    and entry.encoding.reads_as(value, own_words)
 }
 
 // Whether the write gives the control what a read would show now, and that isn't 0 or 100% unless
@@ -171,9 +157,8 @@ spec fn RegisterMap.writes_back(
   words: [u16],
 ) -> Bool {
   tank.controls.has(control)
-    and @offset_of(:control(control), start, words.size) is some(offset)
-    and @entries.get((:holding, start + offset)) is some(entry)
-    and entry.shows(tank, words, offset)
+    and @piece_for(control, start, words) is some((entry, own_words))
+    and entry.encoding.shows(tank.controls.get(control), own_words)
     and (tank.controls.get(control) == 0 or not @sends(control, 0, start, words))
     and (tank.controls.get(control) == 100 or not @sends(control, 100, start, words))
 }
