@@ -44,7 +44,7 @@ pub type BitMap {
   // The coil of each point that can be written.
   written_at: Map<BitPoint, Int>,
 }
-  claim every _, entry in @entries { entry.point.is_in(@plant) }
+  claim every _, entry in @entries { entry.point.exists_in(@plant) }
   claim every (area, _), entry in @entries { area is :coils or entry.point is not :reset(_) }
 
   // Every entry's switch is listed, so that it's judged.
@@ -74,7 +74,7 @@ pub fn BitMap.new(take plant: Plant, fills_gaps: Bool = false) -> BitMap {
 
 // Whether the entry can't go at this address, by itself or because of those that are there already.
 spec fn BitMap.refuses(self, area: BitArea, address: Int, point: BitPoint) -> Bool {
-  not point.is_in(@plant)
+  not point.exists_in(@plant)
     or @entries.has((area, address))
     or (area is :discrete and point is :reset(_))
     or (point is :switch(_) and @switches.size == 1000)
@@ -95,7 +95,7 @@ pub fn BitMap.add(edit self, area: BitArea, address: u16, entry: BitEntry) fails
   }
 
   point = entry.point
-  if not point.is_in(@plant) { fail BitProblem.unknown_point }
+  if not point.exists_in(@plant) { fail BitProblem.unknown_point }
   if @entries.has((area, Int(address))) { fail BitProblem.shared_address }
   if area is :discrete and point is :reset(_) { fail BitProblem.reset_is_discrete }
   if area is :coils and point.is_writable() {

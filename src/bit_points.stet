@@ -52,9 +52,9 @@ fn control_named(name: Str, plant: Plant) -> Control? {
   if Point.named(name, plant) is some(:control(control)) { control } else { none }
 }
 
-pub fn BitPoint.is_in(self, plant: Plant) -> Bool {
+pub fn BitPoint.exists_in(self, plant: Plant) -> Bool {
   if self is :control(control) | :ready(control) {
-    Point.control(control).is_in(plant)
+    Point.control(control).exists_in(plant)
   } else {
     true
   }
@@ -81,7 +81,7 @@ pub spec fn BitPoint.reads_one(self, tank: Tank, switches_on: Set<Switch>) -> Bo
 }
 
 pub fn BitPoint.is_set(self, tank: Tank, switches_on: Set<Switch>) -> Bool {
-  require @is_in(tank.plant)
+  require @exists_in(tank.plant)
   claim never panics
   claim result == @reads_one(tank, switches_on)
 

@@ -22,7 +22,7 @@ spec fn is_answer(
   }
 
   match request {
-    :read(area, start, count) => if map.can_read(area, start, count) {
+    :read_registers(area, start, count) => if map.can_read(area, start, count) {
       is_unchanged
         and reply.size == 2 + 2 * count
         and reply[0] == function
@@ -33,7 +33,7 @@ spec fn is_answer(
     } else {
       is_unchanged and is_exception(reply, function, :illegal_address)
     }
-    :write(start, words) => match map.refusal(before, start, words) {
+    :write_registers(start, words) => match map.refusal(before, start, words) {
       some(exception) => is_unchanged and is_exception(reply, function, exception)
       none => map.has_written(before, after, start, words) and body.size >= 5 and reply == body[..5]
     }
@@ -82,8 +82,9 @@ fn carry_out(
   body: [u8],
 ) -> List<u8> fails Exception {
   match modbus.parse_request(body) {
-    :read(area, start, count) => modbus.read_reply(body[0], map.read(tank, area, start, count))
-    :write(start, words) => {
+    :read_registers(area, start, count) =>
+      modbus.read_registers_reply(body[0], map.read(tank, area, start, count))
+    :write_registers(start, words) => {
       map.write(edit tank, start, words)
       modbus.write_reply(body)
     }

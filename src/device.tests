@@ -1,4 +1,4 @@
-import ./samples { plant_holding, sample_bit_map, sample_map, tank_holding }
+import ./samples { plant_holding, sample_bit_map, sample_register_map, tank_holding }
 import ./units { Amount, Fine }
 import ./wire { float_of, float_words, join_words, reply_words, word_bytes }
 
@@ -9,8 +9,13 @@ test "any request gets its own function back, or an exception" (
 ) {
   var tank = tank_holding(100)
   for code in [function, 1, 2, 3, 4, 5, 6, 15, 16] {
-    reply =
-      answer(sample_map(), sample_bit_map(), edit tank, Set(), concat([[code, 0, address], rest]))
+    reply = answer(
+      sample_register_map(),
+      sample_bit_map(),
+      edit tank,
+      Set(),
+      concat([[code, 0, address], rest]),
+    )
     expect reply[0] == code or (reply[0] == (code | 0x80) and reply.size == 2)
   }
 }
@@ -35,8 +40,9 @@ fn requests_near_entries() -> List<List<u8>> {
 }
 
 test "`fill_gaps` changes nothing but reads that got exception 2" {
-  (map, bit_map) = (sample_map(), sample_bit_map())
-  (filled_map, filled_bit_map) = (sample_map(fills_gaps: true), sample_bit_map(fills_gaps: true))
+  (map, bit_map) = (sample_register_map(), sample_bit_map())
+  (filled_map, filled_bit_map) =
+    (sample_register_map(fills_gaps: true), sample_bit_map(fills_gaps: true))
   var tank = tank_holding(Amount(1) * each(0, 100, 900))
   var filled_tank = copy tank
   for request in requests_near_entries() {
@@ -238,7 +244,7 @@ table Start | litres: Int | celsius: Int {
 }
 
 test "the registers and bits agree with a plain model" (start: Start, steps: List<Step>) {
-  map = sample_map()
+  map = sample_register_map()
   bit_map = sample_bit_map()
   var plant = plant_holding(Amount(1) * start.litres)
   plant.start.celsius = Fine(1) * start.celsius

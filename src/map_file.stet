@@ -3,14 +3,14 @@ import json { Json }
 import ./bit_map { BitEntry, BitMap, BitProblem, OnPercent }
 import ./bit_points { BitPoint }
 import ./encoding { Encoding, Format, WordOrder }
-import ./modbus { Area, BitArea }
+import ./modbus { RegisterArea, BitArea }
 import ./plant { Plant }
 import ./points { Point, Reading }
-import ./register_map { Entry, Problem, RegisterMap }
+import ./register_map { RegisterEntry, Problem, RegisterMap }
 import ./switches { Switch }
 import ./units { Amount }
 
-pub data Row {
+pub data RegisterRow {
   address: u16,
   point: Text,
   format: Format,
@@ -19,7 +19,7 @@ pub data Row {
   word_order: WordOrder = :high_first,
 }
 
-Row is Json { format as "type" }
+RegisterRow is Json { format as "type" }
 
 pub data BitRow is Json {
   address: u16,
@@ -32,13 +32,13 @@ pub data BitRow is Json {
 pub data MapFile is Json {
   plant: Plant,
   fill_gaps: Bool = false,
-  holding: List<Row> = [],
-  input: List<Row> = [],
+  holding: List<RegisterRow> = [],
+  input: List<RegisterRow> = [],
   coils: List<BitRow> = [],
   discrete: List<BitRow> = [],
 }
 
-pub data BadRow { area: Area, address: u16, point: Text, problem: Problem }
+pub data BadRow { area: RegisterArea, address: u16, point: Text, problem: Problem }
 
 pub BadRow is Shown {
   fn text(self) -> LogLine {
@@ -47,7 +47,7 @@ pub BadRow is Shown {
 }
 
 // Whether the map has an entry at the row's address that's just what the row says.
-spec fn Row.is_in(self, map: RegisterMap, area: Area) -> Bool {
+spec fn RegisterRow.is_held_by(self, map: RegisterMap, area: RegisterArea) -> Bool {
   map.entries.get((area, Int(@address))) is some(entry)
     and entry.point.is_called(@point, map.plant)
     and entry.encoding.format == @format
@@ -63,8 +63,8 @@ pub fn MapFile.register_map(self) -> RegisterMap fails BadRow {
 
   // Every row is in the map, and nothing else is.
   claim if succeeds {
-    (every row in @holding { row.is_in(result, :holding) })
-      and (every row in @input { row.is_in(result, :input) })
+    (every row in @holding { row.is_held_by(result, :holding) })
+      and (every row in @input { row.is_held_by(result, :input) })
   }
 
   claim if succeeds {
@@ -83,10 +83,10 @@ pub fn MapFile.register_map(self) -> RegisterMap fails BadRow {
   map
 }
 
-fn add_rows(edit map: RegisterMap, area: Area, rows: [Row]) fails BadRow {
+fn add_rows(edit map: RegisterMap, area: RegisterArea, rows: [RegisterRow]) fails BadRow {
   claim identical(map.plant, old map.plant), map.fills_gaps == old map.fills_gaps
   claim if succeeds {
-    every row in rows { row.is_in(map, area) }
+    every row in rows { row.is_held_by(map, area) }
   }
 
   claim every key, entry in old map.entries { identical(map.entries.get(key), some(entry)) }
@@ -103,8 +103,8 @@ fn add_rows(edit map: RegisterMap, area: Area, rows: [Row]) fails BadRow {
   }
 }
 
-fn Row.entry(self, plant: Plant) -> Entry fails Problem {
-  Entry {
+fn RegisterRow.entry(self, plant: Plant) -> RegisterEntry fails Problem {
+  RegisterEntry {
     point: Point.named(@point, plant) else fail Problem.unknown_point,
     encoding: Encoding { format: @format, scale: @scale, offset: @offset, word_order: @word_order },
   }
@@ -137,7 +137,7 @@ spec fn BitRow.suits(self, point: BitPoint, area: BitArea, plant: Plant) -> Bool
     }
 }
 
-spec fn BitRow.is_in(self, map: BitMap, area: BitArea) -> Bool {
+spec fn BitRow.is_held_by(self, map: BitMap, area: BitArea) -> Bool {
   map.entries.get((area, Int(@address))) is some(entry)
     and @describes(entry, map.plant)
     and @suits(entry.point, area, map.plant)
@@ -150,8 +150,8 @@ pub fn MapFile.bit_map(self) -> BitMap fails BadBitRow {
 
   // Every row is in the map, and nothing else is.
   claim if succeeds {
-    (every row in @coils { row.is_in(result, :coils) })
-      and (every row in @discrete { row.is_in(result, :discrete) })
+    (every row in @coils { row.is_held_by(result, :coils) })
+      and (every row in @discrete { row.is_held_by(result, :discrete) })
   }
 
   claim if succeeds {
@@ -173,7 +173,7 @@ pub fn MapFile.bit_map(self) -> BitMap fails BadBitRow {
 fn add_bit_rows(edit map: BitMap, area: BitArea, rows: [BitRow]) fails BadBitRow {
   claim identical(map.plant, old map.plant), map.fills_gaps == old map.fills_gaps
   claim if succeeds {
-    every row in rows { row.is_in(map, area) }
+    every row in rows { row.is_held_by(map, area) }
   }
 
   claim every key, entry in old map.entries { map.entries.get(key) == entry }

@@ -1,10 +1,10 @@
 import ./samples { plant_holding }
 
-fn row(address: u16, point: Str, format: Format = :uint16, scale: F64 = 1) -> Row {
-  Row { address, point, format, scale }
+fn row(address: u16, point: Str, format: Format = :uint16, scale: F64 = 1) -> RegisterRow {
+  RegisterRow { address, point, format, scale }
 }
 
-fn problem_with(holding: [Row] = [], input: [Row] = []) -> Problem? {
+fn problem_with(holding: [RegisterRow] = [], input: [RegisterRow] = []) -> Problem? {
   _ = MapFile { plant: plant_holding(0), holding, input }.register_map() catch bad {
     return bad.problem
   }
@@ -15,10 +15,14 @@ fn problem_with(holding: [Row] = [], input: [Row] = []) -> Problem? {
 test "a row's fields reach its entry" {
   text =
     `{"address":7,"point":"drain","type":"int32","scale":2,"offset":3,"word_order":"low_first"}`
-  map = MapFile { plant: plant_holding(0), holding: [json.decode<Row>(text)] }.register_map()
+  map = MapFile {
+    plant: plant_holding(0),
+    holding: [json.decode<RegisterRow>(text)],
+  }.register_map()
+
   encoding = Encoding { format: :int32, scale: 2, offset: 3, word_order: :low_first }
   expect map.entries.keys() == [(:holding, 7)]
-  expect map.entries.values() == [Entry { point: :control(:drain), encoding }]
+  expect map.entries.values() == [RegisterEntry { point: :control(:drain), encoding }]
 }
 
 test "entries can't overlap, in either order, or run past the last register" {

@@ -5,13 +5,13 @@ pub const header_size = 7
 
 // These limits are the protocol's own.
 const max_body_size = 253
-const max_read_count = 125
-const max_write_count = 123
+const max_register_read_count = 125
+const max_register_write_count = 123
 const max_bit_read_count = 2000
 const max_bit_write_count = 1968
 
 // The two areas of registers, each numbered from 0. Callers can only read the input registers.
-pub type Area = holding | input
+pub type RegisterArea = holding | input
 
 // The two areas of bits, each numbered from 0 too. Callers can only read the discrete inputs.
 pub type BitArea = coils | discrete
@@ -82,12 +82,12 @@ pub fn Header.frame_reply(self, body: [u8]) -> List<u8> {
   frame
 }
 
-pub type ReadCount = Int where 1 <= it <= max_read_count
+pub type RegisterReadCount = Int where 1 <= it <= max_register_read_count
 pub type BitReadCount = Int where 1 <= it <= max_bit_read_count
 
 pub type Request =
-  | read(area: Area, start: u16, count: ReadCount)
-  | write(start: u16, words: List<u16>)
+  | read_registers(area: RegisterArea, start: u16, count: RegisterReadCount)
+  | write_registers(start: u16, words: List<u16>)
   | read_bits(area: BitArea, start: u16, count: BitReadCount)
   | write_bits(start: u16, bits: List<Bool>)
 
@@ -118,10 +118,10 @@ pub fn parse_request(body: [u8]) -> Request fails Exception {
 
   claim if succeeds {
     match result {
-      :read(area, start, count) => body[0] == (if area is :holding { 3 } else { 4 })
+      :read_registers(area, start, count) => body[0] == (if area is :holding { 3 } else { 4 })
         and start == word_at(body, 1)
         and count == word_at(body, 3)
-      :write(start, words) => body[0] is 6 | 16
+      :write_registers(start, words) => body[0] is 6 | 16
         and start == word_at(body, 1)
         and ends_in_words(body, if body[0] == 6 { 3 } else { 6 }, words)
       :read_bits(area, start, count) => body[0] == (if area is :coils { 1 } else { 2 })
@@ -141,21 +141,21 @@ pub fn parse_request(body: [u8]) -> Request fails Exception {
   request = match body.first() {
     some(1) => parse_read_bits(:coils, body)
     some(2) => parse_read_bits(:discrete, body)
-    some(3) => parse_read(:holding, body)
-    some(4) => parse_read(:input, body)
+    some(3) => parse_read_registers(:holding, body)
+    some(4) => parse_read_registers(:input, body)
     some(5) => parse_write_one_bit(body)
-    some(6) => parse_write_one(body)
+    some(6) => parse_write_one_register(body)
     some(15) => parse_write_many_bits(body)
-    some(16) => parse_write_many(body)
+    some(16) => parse_write_many_registers(body)
     else => fail Exception.illegal_function
   }
 
   request else fail Exception.illegal_value
 }
 
-fn parse_read(area: Area, body: [u8]) -> Request? {
+fn parse_read_registers(area: RegisterArea, body: [u8]) -> Request? {
   if body.size != 5 { return none }
-  :read(area, try body.be16(1), try ReadCount.of(try body.be16(3)))
+  :read_registers(area, try body.be16(1), try RegisterReadCount.of(try body.be16(3)))
 }
 
 fn parse_read_bits(area: BitArea, body: [u8]) -> Request? {
@@ -163,17 +163,17 @@ fn parse_read_bits(area: BitArea, body: [u8]) -> Request? {
   :read_bits(area, try body.be16(1), try BitReadCount.of(try body.be16(3)))
 }
 
-fn parse_write_one(body: [u8]) -> Request? {
+fn parse_write_one_register(body: [u8]) -> Request? {
   if body.size != 5 { return none }
-  :write(try body.be16(1), [try body.be16(3)])
+  :write_registers(try body.be16(1), [try body.be16(3)])
 }
 
-fn parse_write_many(body: [u8]) -> Request? {
+fn parse_write_many_registers(body: [u8]) -> Request? {
   count = Int(try body.be16(3))
   byte_count = try body.get(5)
-  if not (1 <= count <= max_write_count) { return none }
+  if not (1 <= count <= max_register_write_count) { return none }
   if byte_count != 2 * count or body.size != 6 + 2 * count { return none }
-  :write(try body.be16(1), List.filled_by(count, i => body.be16(6 + 2 * i) else never))
+  :write_registers(try body.be16(1), List.filled_by(count, i => body.be16(6 + 2 * i) else never))
 }
 
 fn parse_write_one_bit(body: [u8]) -> Request? {
@@ -198,8 +198,8 @@ pub fn write_reply(request_body: [u8]) -> List<u8> {
   request_body[..5]
 }
 
-pub fn read_reply(function: u8, words: [u16]) -> List<u8> {
-  require words.size <= max_read_count
+pub fn read_registers_reply(function: u8, words: [u16]) -> List<u8> {
+  require words.size <= max_register_read_count
   claim ends_in_words(result, 2, words), result[0] == function, result[1] == 2 * words.size
 
   var body: List<u8> = [function, u8(2 * words.size)]

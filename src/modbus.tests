@@ -12,20 +12,20 @@ test "a header needs protocol 0 and a length from 2 to 254" {
 }
 
 test "a read asks for 1 to 125 registers" {
-  expect parse_request([3, 0, 0x6B, 0, 3]) == :read(:holding, 107, 3)
-  expect parse_request([4, 0xFF, 0xFF, 0, 125]) == :read(:input, 65_535, 125)
+  expect parse_request([3, 0, 0x6B, 0, 3]) == :read_registers(:holding, 107, 3)
+  expect parse_request([4, 0xFF, 0xFF, 0, 125]) == :read_registers(:input, 65_535, 125)
   expect parse_request([3, 0, 0, 0, each(0, 126)]) fails :illegal_value
   expect parse_request([3, 0, 0, 0]) fails :illegal_value
   expect parse_request([3, 0, 0, 0, 1, 0]) fails :illegal_value
 }
 
 expect parse_request([7, 0, 0, 0, 1]) fails :illegal_function
-expect read_reply(3, [0x022B, 0, 0x64]) == [3, 6, 0x02, 0x2B, 0, 0, 0, 0x64]
+expect read_registers_reply(3, [0x022B, 0, 0x64]) == [3, 6, 0x02, 0x2B, 0, 0, 0, 0x64]
 
 test "a write's count, byte count and size have to agree" {
-  expect parse_request([6, 0, 1, 0x12, 0x34]) == :write(1, [0x1234])
-  expect parse_request([16, 0, 1, 0, 2, 4, 0, 10, 1, 2]) == :write(1, [10, 0x0102])
-  expect parse_request(concat([[16, 0, 1, 0, 123, 246], [0; 246]])) is :write(_, _)
+  expect parse_request([6, 0, 1, 0x12, 0x34]) == :write_registers(1, [0x1234])
+  expect parse_request([16, 0, 1, 0, 2, 4, 0, 10, 1, 2]) == :write_registers(1, [10, 0x0102])
+  expect parse_request(concat([[16, 0, 1, 0, 123, 246], [0; 246]])) is :write_registers(_, _)
 
   bad: List<List<u8>> = [
     [6, 0, 1, 0],

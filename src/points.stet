@@ -52,7 +52,7 @@ pub fn Point.named(name: Str, plant: Plant) -> Point? {
   }
 }
 
-pub fn Point.is_in(self, plant: Plant) -> Bool {
+pub fn Point.exists_in(self, plant: Plant) -> Bool {
   if self is :control(:inlet(index)) { index < plant.inlets.size } else { true }
 }
 
@@ -77,7 +77,7 @@ pub fn Point.top(self, plant: Plant) -> Amount {
 }
 
 pub fn Point.value(self, tank: Tank) -> Amount {
-  require @is_in(tank.plant)
+  require @exists_in(tank.plant)
   claim never panics
   claim 0 <= result <= @top(tank.plant)
 

@@ -2,16 +2,16 @@
 part register_map/reads, register_map/slots, register_map/writes
 
 import ./encoding { Encoding }
-import ./modbus { Area, Exception, ReadCount }
+import ./modbus { RegisterArea, Exception, RegisterReadCount }
 import ./plant { Plant }
 import ./points { Point }
 import ./tank { Command, Control, Tank, Trip }
 import ./units { Amount }
 
 // One value, in one register or two.
-pub data Entry { point: Point, encoding: Encoding }
+pub data RegisterEntry { point: Point, encoding: Encoding }
 
-pub fn Entry.size(self) -> Int { @encoding.format.word_count }
+pub fn RegisterEntry.size(self) -> Int { @encoding.format.word_count }
 
 pub table Problem | explanation: Literal {
   unknown_point   | "there's no such point"
@@ -24,8 +24,8 @@ pub table Problem | explanation: Literal {
 }
 
 // Whether the plant has the entry's point, and the encoding can show all of that point's values.
-pub spec fn Entry.suits(self, plant: Plant) -> Bool {
-  @point.is_in(plant)
+pub spec fn RegisterEntry.suits(self, plant: Plant) -> Bool {
+  @point.exists_in(plant)
     and @encoding.can_show(@point.top(plant))
     and if @point is :trips | :reset { @encoding.is_plain_word() }
 }
@@ -35,7 +35,7 @@ pub type RegisterMap {
   pub readonly plant: Frozen<Plant>,
 
   // An entry is listed under its first address only.
-  pub readonly entries: Map<(Area, Int), Entry>,
+  pub readonly entries: Map<(RegisterArea, Int), RegisterEntry>,
 
   // Whether a read takes an address that no entry uses as 0. A write never does.
   pub readonly fills_gaps: Bool,
@@ -71,7 +71,12 @@ pub fn RegisterMap.new(take plant: Plant, fills_gaps: Bool = false) -> RegisterM
 }
 
 // Whether the entry can't go at this address, by itself or because of one that's there already.
-pub spec fn RegisterMap.refuses(self, area: Area, address: Int, entry: Entry) -> Bool {
+pub spec fn RegisterMap.refuses(
+  self,
+  area: RegisterArea,
+  address: Int,
+  entry: RegisterEntry,
+) -> Bool {
   not entry.suits(@plant)
     or address + entry.size() > 0x1_0000
     or (area is :input and entry.point is :reset)
@@ -82,7 +87,8 @@ pub spec fn RegisterMap.refuses(self, area: Area, address: Int, entry: Entry) ->
     }
 }
 
-pub fn RegisterMap.add(edit self, area: Area, address: u16, entry: Entry) fails Problem {
+pub fn RegisterMap.add(edit self, area: RegisterArea, address: u16, entry: RegisterEntry)
+    fails Problem {
   claim fails == (old self).refuses(area, address, entry)
   claim identical(@plant, old @plant), @fills_gaps == old @fills_gaps
   claim if succeeds {
@@ -90,12 +96,12 @@ pub fn RegisterMap.add(edit self, area: Area, address: u16, entry: Entry) fails 
       and identical(@entries.get((area, Int(address))), some(entry))
   }
 
-  claim every key: (Area, Int) {
+  claim every key: (RegisterArea, Int) {
     key == (area, Int(address)) or identical(@entries.get(key), (old @entries).get(key))
   }
 
-  Entry { point, encoding } = entry
-  if not point.is_in(@plant) { fail Problem.unknown_point }
+  RegisterEntry { point, encoding } = entry
+  if not point.exists_in(@plant) { fail Problem.unknown_point }
   if point is :trips | :reset and not encoding.is_plain_word() { fail Problem.bits_are_scaled }
   if not encoding.can_show(point.top(@plant)) { fail Problem.cannot_show }
 
@@ -112,7 +118,7 @@ pub fn RegisterMap.add(edit self, area: Area, address: u16, entry: Entry) fails 
   @entries[(area, first)] = entry
 }
 
-fn RegisterMap.is_used(self, area: Area, address: Int) -> Bool {
+fn RegisterMap.is_used(self, area: RegisterArea, address: Int) -> Bool {
   @entries.has((area, address))
     or (@entries.get((area, address - 1)) is some(before) and before.size() == 2)
 }
@@ -120,7 +126,7 @@ fn RegisterMap.is_used(self, area: Area, address: Int) -> Bool {
 // Whether the register belongs to a value that lies wholly between `start` and `end`.
 spec fn RegisterMap.is_in_whole_value(
   self,
-  area: Area,
+  area: RegisterArea,
   address: Int,
   start: Int,
   end: Int,

@@ -1,13 +1,13 @@
 import ./encoding { Format, WordOrder }
 import ./plant { Inlet }
-import ./samples { operate, plant_holding, sample_map, tank_holding }
+import ./samples { operate, plant_holding, sample_register_map, tank_holding }
 import ./tank { Controls }
 import ./units { Percent }
 
 test "a read gives each point in its own encoding" {
   tank = tank_holding(925.5)
-  expect sample_map().read(tank, :input, 0, 6) == [9255, 0x000E, 0x1F3C, 0x41A0, 0, 0]
-  expect sample_map().read(tank, :holding, 4, 3) == [0, 0, 1]
+  expect sample_register_map().read(tank, :input, 0, 6) == [9255, 0x000E, 0x1F3C, 0x41A0, 0, 0]
+  expect sample_register_map().read(tank, :holding, 4, 3) == [0, 0, 1]
 }
 
 test "a read has to cover whole values, with no gaps" {
@@ -16,21 +16,21 @@ test "a read has to cover whole values, with no gaps" {
   edges = [0, 1, 3, 5, 6, 7]
   tank = tank_holding(0)
   if edges.has(start) and edges.has(start + count) {
-    expect sample_map().read(tank, :input, start, count).size == count
+    expect sample_register_map().read(tank, :input, start, count).size == count
   } else {
-    expect sample_map().read(tank, :input, start, count) fails :illegal_address
+    expect sample_register_map().read(tank, :input, start, count) fails :illegal_address
   }
 }
 
 test "addresses don't wrap around" {
   tank = tank_holding(0)
-  expect sample_map().read(tank, :holding, 65_534, 2) == [0, 0]
-  expect sample_map().read(tank, :holding, 65_534, 3) fails :illegal_address
+  expect sample_register_map().read(tank, :holding, 65_534, 2) == [0, 0]
+  expect sample_register_map().read(tank, :holding, 65_534, 3) fails :illegal_address
 }
 
 test "a write sets every control that it covers" {
   var tank = tank_holding(500)
-  sample_map().write(edit tank, 0, [10, 205, 0x2345, 0x0001, 40, 0])
+  sample_register_map().write(edit tank, 0, [10, 205, 0x2345, 0x0001, 40, 0])
   expect tank.controls == Controls { inlets: [10, 20.5], drain: 74.565, heater: 40 }
 }
 
@@ -46,7 +46,7 @@ test "one bad register refuses the whole write" {
   ]
   var tank = tank_holding(50)
   for (start, words, exception) in cases {
-    sample_map().write(edit tank, start, words) catch refusal {
+    sample_register_map().write(edit tank, start, words) catch refusal {
       expect refusal == exception and tank == tank_holding(50)
       continue
     }
@@ -57,16 +57,17 @@ test "one bad register refuses the whole write" {
 
 test "one write can reset a trip and open what it shut, though the reset comes later in it" {
   var tank = tank_holding(900)
-  sample_map().write(edit tank, 2, [1000, 0])
+  sample_register_map().write(edit tank, 2, [1000, 0])
   tank.tick()
-  expect sample_map().write(edit tank, 0, [10, 0, 0, 0, 0, each(0, 6)]) fails :device_failure
-  sample_map().write(edit tank, 0, [10, 0, 0, 0, 0, each(1, 7)])
+  expect sample_register_map()
+    .write(edit tank, 0, [10, 0, 0, 0, 0, each(0, 6)]) fails :device_failure
+  sample_register_map().write(edit tank, 0, [10, 0, 0, 0, 0, each(1, 7)])
   expect tank.trips.is_empty() and tank.controls == Controls { inlets: [10, 0] }
 }
 
 test "an entry can't name an inlet that the plant doesn't have" {
-  var map = sample_map()
-  entry = Entry { point: :control(:inlet(2)), encoding: Encoding { format: :uint16 } }
+  var map = sample_register_map()
+  entry = RegisterEntry { point: :control(:inlet(2)), encoding: Encoding { format: :uint16 } }
   expect map.add(:holding, 100, entry) fails :unknown_point
 }
 
@@ -82,7 +83,7 @@ test "a long write resets just the trips that it names, wherever its reset comes
   layout.insert(reset_at, :reset)
   var map = RegisterMap(plant)
   for address, point in layout {
-    map.add(:holding, u16(address), Entry { point, encoding: Encoding { format: :uint16 } })
+    map.add(:holding, u16(address), RegisterEntry { point, encoding: Encoding { format: :uint16 } })
   }
 
   // It starts at both marks, and a tick of draining and cooling takes it under them.
@@ -104,8 +105,12 @@ test "a read fills just the gaps, and only if it's asked to" {
   (base, fills_gaps) = (each(0, 65_528), each(false, true))
   tank = tank_holding(850)
   var map = RegisterMap(tank.plant, fills_gaps), expected = List<u16>()
-  level = Entry { point: :reading(:level), encoding: Encoding { format: :uint16 } }
-  volume = Entry { point: :reading(:volume), encoding: Encoding { format: :uint32, scale: 1000 } }
+  level = RegisterEntry { point: :reading(:level), encoding: Encoding { format: :uint16 } }
+  volume = RegisterEntry {
+    point: :reading(:volume),
+    encoding: Encoding { format: :uint32, scale: 1000 },
+  }
+
   for at, letter in layout.bytes {
     // The other list's entries make no difference.
     if at % 2 == 0 { map.add(:holding, u16(base + at), volume) }
@@ -145,7 +150,7 @@ fn stirrer_map(scaling: Scaling) -> RegisterMap? {
   }
 
   var map = RegisterMap(plant_holding(0))
-  map.add(:holding, 0, Entry { point: :control(:stirrer), encoding }) catch :cannot_show {
+  map.add(:holding, 0, RegisterEntry { point: :control(:stirrer), encoding }) catch :cannot_show {
     return none
   }
 

@@ -3,10 +3,10 @@ import ./bit_map { BitEntry, BitMap, OnPercent }
 import ./bit_points { BitPoint }
 import ./encoding { Encoding }
 import ./liquid { Liquid }
-import ./modbus { Area, BitArea }
+import ./modbus { RegisterArea, BitArea }
 import ./plant { Heater, Inlet, Plant }
 import ./points { Point }
-import ./register_map { Entry, RegisterMap }
+import ./register_map { RegisterEntry, RegisterMap }
 import ./switches { Switch }
 import ./tank { Command, Control, Tank, Trip }
 import ./units { Litres, Percent }
@@ -35,10 +35,10 @@ pub fn operate(edit tank: Tank, settings: [(Control, Percent)] = [], resets: [Tr
   tank.obey(Command { settings: Map.of_pairs(settings), resets: Set.of(resets) })
 }
 
-pub fn sample_map(fills_gaps: Bool = false) -> RegisterMap {
+pub fn sample_register_map(fills_gaps: Bool = false) -> RegisterMap {
   whole = Encoding { format: :uint16 }
   float = Encoding { format: :float32 }
-  rows: List<(Area, u16, Point, Encoding)> = [
+  rows: List<(RegisterArea, u16, Point, Encoding)> = [
     (:holding, 0, :control(:inlet(0)), whole),
     (:holding, 1, :control(:inlet(1)), Encoding { format: :uint16, scale: 10 }),
     (
@@ -59,7 +59,7 @@ pub fn sample_map(fills_gaps: Bool = false) -> RegisterMap {
   ]
   var map = RegisterMap(plant_holding(0), fills_gaps)
   for (area, address, point, encoding) in rows {
-    map.add(area, address, Entry { point, encoding }) catch problem { panic("{problem}") }
+    map.add(area, address, RegisterEntry { point, encoding }) catch problem { panic("{problem}") }
   }
 
   map

@@ -2,14 +2,14 @@
 part of register_map
 
 // Whether there's such a register, and no entry uses it, even for its second word.
-spec fn RegisterMap.is_gap(self, area: Area, address: Int) -> Bool {
+spec fn RegisterMap.is_gap(self, area: RegisterArea, address: Int) -> Bool {
   0 <= address <= 65_535 and every (other_area, first), entry in @entries {
     other_area != area or not (first <= address < first + entry.size())
   }
 }
 
 // Whether the run is all whole values, and gaps if the map fills them.
-pub spec fn RegisterMap.can_read(self, area: Area, start: Int, count: Int) -> Bool {
+pub spec fn RegisterMap.can_read(self, area: RegisterArea, start: Int, count: Int) -> Bool {
   every address in start..start + count {
     @is_in_whole_value(area, address, start, start + count)
       or (@fills_gaps and @is_gap(area, address))
@@ -18,15 +18,21 @@ pub spec fn RegisterMap.can_read(self, area: Area, start: Int, count: Int) -> Bo
 
 // Whether the entry's words are all there from `offset` on, and hold its point's value in this
 // tank.
-spec fn Entry.shows(self, tank: Tank, words: [u16], offset: Int) -> Bool {
+spec fn RegisterEntry.shows(self, tank: Tank, words: [u16], offset: Int) -> Bool {
   0 <= offset <= words.size - @size()
-    and @point.is_in(tank.plant)
+    and @point.exists_in(tank.plant)
     and @encoding.shows(@point.value(tank), words[offset..offset + @size()])
 }
 
 // Whether every value that starts in this run of words is shown as it is in this one tank, and
 // every gap as 0.
-pub spec fn RegisterMap.shows(self, tank: Tank, area: Area, start: Int, words: [u16]) -> Bool {
+pub spec fn RegisterMap.shows(
+  self,
+  tank: Tank,
+  area: RegisterArea,
+  start: Int,
+  words: [u16],
+) -> Bool {
   every offset in 0..words.size {
     match @entries.get((area, start + offset)) {
       some(entry) => entry.shows(tank, words, offset)
@@ -36,8 +42,13 @@ pub spec fn RegisterMap.shows(self, tank: Tank, area: Area, start: Int, words: [
 }
 
 // Every word comes from the one tank that's passed in, which can't change during the call.
-pub fn RegisterMap.read(self, tank: Tank, area: Area, start: u16, count: ReadCount) -> List<u16>
-    fails Exception {
+pub fn RegisterMap.read(
+  self,
+  tank: Tank,
+  area: RegisterArea,
+  start: u16,
+  count: RegisterReadCount,
+) -> List<u16> fails Exception {
   require @is_for(tank.plant)
   claim never panics
   claim if @can_read(area, start, count) { succeeds } else { fails :illegal_address }
@@ -77,9 +88,9 @@ pub proof fn filling_keeps_reads(
   plain: RegisterMap,
   filled: RegisterMap,
   tank: Tank,
-  area: Area,
+  area: RegisterArea,
   start: u16,
-  count: ReadCount,
+  count: RegisterReadCount,
 ) {
   require filled.has_layout_of(plain), filled.fills_gaps, plain.is_for(tank.plant)
   claim if plain.read(tank, area, start, count) returns words {

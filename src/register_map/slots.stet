@@ -10,7 +10,7 @@ spec fn RegisterMap.can_write(self, start: Int, count: Int) -> Bool {
 }
 
 // An entry, and where its words start in a write.
-data Slot { offset: Size, entry: Entry }
+data Slot { offset: Size, entry: RegisterEntry }
 
 // The slots are writable holding entries, end to end, and cover exactly `count` registers.
 spec fn RegisterMap.tiles(self, start: Int, slots: [Slot], count: Int) -> Bool {

@@ -2,7 +2,12 @@
 part of register_map
 
 // The entry that starts at `offset` in a write, and its words, if they're all there.
-spec fn RegisterMap.piece_at(self, start: Int, words: [u16], offset: Int) -> (Entry, [u16])? {
+spec fn RegisterMap.piece_at(
+  self,
+  start: Int,
+  words: [u16],
+  offset: Int,
+) -> (RegisterEntry, [u16])? {
   entry = try @entries.get((:holding, start + offset))
   if not (0 <= offset <= words.size - entry.size()) { return none }
   (entry, words[offset..offset + entry.size()])
@@ -80,7 +85,7 @@ fn RegisterMap.command(self, tank: Tank, start: u16, words: [u16]) -> Command fa
     invariant every i in 0..at { @value_at(tank, start, words, slots[i].offset) is not none }
     invariant @asks_for(command, tank, start, words, end_of(slots, at))
 
-    Entry { point, encoding } = slot.entry
+    RegisterEntry { point, encoding } = slot.entry
     own_words = words[slot.offset..slot.offset + slot.entry.size()]
     value = encoding.decode(own_words, point.top(@plant), point.value(tank))
       else fail Exception.illegal_value
@@ -137,7 +142,12 @@ pub spec fn RegisterMap.has_written(
 }
 
 // The piece of a write that's for this control, if there is one.
-spec fn RegisterMap.piece_for(self, control: Control, start: Int, words: [u16]) -> (Entry, [u16])? {
+spec fn RegisterMap.piece_for(
+  self,
+  control: Control,
+  start: Int,
+  words: [u16],
+) -> (RegisterEntry, [u16])? {
   @piece_at(start, words, try @offset_of(:control(control), start, words.size))
 }
 
