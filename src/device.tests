@@ -1,4 +1,4 @@
-import ./samples { plant_holding, sample_bit_map, sample_register_map, tank_holding }
+import ./samples { plant_holding, sample_map, tank_holding }
 import ./units { Amount, Fine }
 import ./wire { float_of, float_words, join_words, reply_words, word_bytes }
 
@@ -9,13 +9,7 @@ test "any request gets its own function back, or an exception" (
 ) {
   var tank = tank_holding(100)
   for code in [function, 1, 2, 3, 4, 5, 6, 15, 16] {
-    reply = answer(
-      sample_register_map(),
-      sample_bit_map(),
-      edit tank,
-      Set(),
-      concat([[code, 0, address], rest]),
-    )
+    reply = answer(sample_map(), edit tank, Set(), concat([[code, 0, address], rest]))
     expect reply[0] == code or (reply[0] == (code | 0x80) and reply.size == 2)
   }
 }
@@ -40,14 +34,13 @@ fn requests_near_entries() -> List<List<u8>> {
 }
 
 test "`fill_gaps` changes nothing but reads that got exception 2" {
-  (map, bit_map) = (sample_register_map(), sample_bit_map())
-  (filled_map, filled_bit_map) =
-    (sample_register_map(fills_gaps: true), sample_bit_map(fills_gaps: true))
+  map = sample_map()
+  filled_map = sample_map(fills_gaps: true)
   var tank = tank_holding(Amount(1) * each(0, 100, 900))
   var filled_tank = copy tank
   for request in requests_near_entries() {
-    reply = answer(map, bit_map, edit tank, Set(), request)
-    filled_reply = answer(filled_map, filled_bit_map, edit filled_tank, Set(), request)
+    reply = answer(map, edit tank, Set(), request)
+    filled_reply = answer(filled_map, edit filled_tank, Set(), request)
     if reply is not [0x81..=0x84, 2] { expect filled_reply == reply }
     expect filled_tank == tank
     tank.tick()
@@ -244,8 +237,7 @@ table Start | litres: Int | celsius: Int {
 }
 
 test "the registers and bits agree with a plain model" (start: Start, steps: List<Step>) {
-  map = sample_register_map()
-  bit_map = sample_bit_map()
+  map = sample_map()
   var plant = plant_holding(Amount(1) * start.litres)
   plant.start.celsius = Fine(1) * start.celsius
   var tank = Tank(plant)
@@ -256,46 +248,44 @@ test "the registers and bits agree with a plain model" (start: Start, steps: Lis
   }
 
   var on = Set<Switch>()
-  switches.judge(bit_map.switches, tank, edit on)
+  switches.judge(map.bits.switches, tank, edit on)
   model.judge_switches()
 
   for step in steps {
     expected: List<u8> = if model.accepts(step.write) { [16, 0, 0, 0, 6] } else { [0x90, 4] }
-    expect answer(map, bit_map, edit tank, on, step.write.request()) == expected
+    expect answer(map, edit tank, on, step.write.request()) == expected
 
     // The stirrer's registers are apart from the rest, and no interlock holds it off.
     stir = concat([[16, 0xFF, 0xFE, 0, 2, 4], word_bytes(float_words(F32(step.stirrer)))])
-    expect answer(map, bit_map, edit tank, on, stir) == [16, 0xFF, 0xFE, 0, 2]
+    expect answer(map, edit tank, on, stir) == [16, 0xFF, 0xFE, 0, 2]
     model.stirrer = F64(step.stirrer) / 100
 
     for press in step.presses {
       request: List<u8> = [15, 0, u8(press.start), 0, press.covered(), 1, press.bits]
       reply: List<u8> = if model.accepts_press(press) { request[..5] } else { [0x8F, 4] }
-      expect answer(map, bit_map, edit tank, on, request) == reply
+      expect answer(map, edit tank, on, request) == reply
     }
 
-    expect bits(answer(map, bit_map, edit tank, on, [2, 0, 0, 0, 10]), 10)
-      == model.discrete_inputs()
+    expect bits(answer(map, edit tank, on, [2, 0, 0, 0, 10]), 10) == model.discrete_inputs()
     for _ in 0..step.ticks {
       tank.tick()
-      switches.judge(bit_map.switches, tank, edit on)
+      switches.judge(map.bits.switches, tank, edit on)
       model.tick()
     }
 
-    expect bits(answer(map, bit_map, edit tank, on, [1, 0, 0, 0, 8]), 8) == model.coils()
-    expect bits(answer(map, bit_map, edit tank, on, [2, 0, 0, 0, 10]), 10)
-      == model.discrete_inputs()
+    expect bits(answer(map, edit tank, on, [1, 0, 0, 0, 8]), 8) == model.coils()
+    expect bits(answer(map, edit tank, on, [2, 0, 0, 0, 10]), 10) == model.discrete_inputs()
 
-    inputs = reply_words(answer(map, bit_map, edit tank, on, [4, 0, 0, 0, 7]))
+    inputs = reply_words(answer(map, edit tank, on, [4, 0, 0, 0, 7]))
     expect F64(inputs[0]) == model.litres * 10
     expect F64(join_words(inputs[1], inputs[2])) == model.litres * 1000
     expect float_of(inputs[3], inputs[4]).is_near(model.probe_celsius, 1e-4)
     expect F64(inputs[5]).is_near(model.probe_concentration, 0.5001)
     expect F64(inputs[6]) == model.heater * 100
 
-    holding = reply_words(answer(map, bit_map, edit tank, on, [3, 0, 0, 0, 7]))
+    holding = reply_words(answer(map, edit tank, on, [3, 0, 0, 0, 7]))
     expect F64(holding[0]) == model.water * 100 and F64(holding[1]) == model.brine * 1000
-    expect reply_words(answer(map, bit_map, edit tank, on, [3, 0xFF, 0xFE, 0, 2]))
+    expect reply_words(answer(map, edit tank, on, [3, 0xFF, 0xFE, 0, 2]))
       == float_words(F32(model.stirrer * 100))
     expect holding[5] == 0 and holding[6] == model.trips
   }

@@ -32,9 +32,8 @@ claim never uses switches.judge except [state.State.new, state.State.tick]
 fn main() {
   Options { listen: address, map: map_path } = cli.read<Options>("mixing-tank")
   file = settings.json_file<MapFile>(map_path.path())
-  map = file.register_map() catch bad_row { fail settings.invalid("--map", "{bad_row}") }
-  bit_map = file.bit_map() catch bad_row { fail settings.invalid("--map", "{bad_row}") }
-  with Shared = state.new(map, bit_map) {
+  map = file.device_map() catch bad_row { fail settings.invalid("--map", "{bad_row}") }
+  with Shared = state.new(map) {
     has_listened = listener.serve(
       address.host,
       address.port,

@@ -2,6 +2,7 @@
 import json { Json }
 import ./bit_map { BitEntry, BitMap, BitProblem, OnPercent }
 import ./bit_points { BitPoint }
+import ./device_map { DeviceMap }
 import ./encoding { Encoding, Format, WordOrder }
 import ./modbus { RegisterArea, BitArea }
 import ./plant { Plant }
@@ -38,6 +39,12 @@ pub data MapFile is Json {
   discrete: List<BitRow> = [],
 }
 
+pub fn MapFile.device_map(self) -> DeviceMap fails BadRow | BadBitRow {
+  claim never panics
+
+  DeviceMap { registers: @register_map(), bits: @bit_map() }
+}
+
 pub data BadRow { area: RegisterArea, address: u16, point: Text, problem: Problem }
 
 pub BadRow is Shown {
@@ -56,7 +63,7 @@ spec fn RegisterRow.is_held_by(self, map: RegisterMap, area: RegisterArea) -> Bo
     and identical(entry.encoding.offset, @offset)
 }
 
-pub fn MapFile.register_map(self) -> RegisterMap fails BadRow {
+fn MapFile.register_map(self) -> RegisterMap fails BadRow {
   claim never panics
   claim if succeeds { identical(result.plant, Frozen.of(@plant)) }
   claim if succeeds { result.fills_gaps == @fill_gaps }
@@ -143,7 +150,7 @@ spec fn BitRow.is_held_by(self, map: BitMap, area: BitArea) -> Bool {
     and @suits(entry.point, area, map.plant)
 }
 
-pub fn MapFile.bit_map(self) -> BitMap fails BadBitRow {
+fn MapFile.bit_map(self) -> BitMap fails BadBitRow {
   claim never panics
   claim if succeeds { identical(result.plant, Frozen.of(@plant)) }
   claim if succeeds { result.fills_gaps == @fill_gaps }

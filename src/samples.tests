@@ -1,6 +1,7 @@
 // What several modules' tests share.
 import ./bit_map { BitEntry, BitMap, OnPercent }
 import ./bit_points { BitPoint }
+import ./device_map { DeviceMap }
 import ./encoding { Encoding }
 import ./liquid { Liquid }
 import ./modbus { RegisterArea, BitArea }
@@ -33,6 +34,10 @@ pub fn tank_holding(litres: Litres) -> Tank { Tank(plant_holding(litres)) }
 // Gives the tank one command.
 pub fn operate(edit tank: Tank, settings: [(Control, Percent)] = [], resets: [Trip] = []) {
   tank.obey(Command { settings: Map.of_pairs(settings), resets: Set.of(resets) })
+}
+
+pub fn sample_map(fills_gaps: Bool = false) -> DeviceMap {
+  DeviceMap { registers: sample_register_map(fills_gaps), bits: sample_bit_map(fills_gaps) }
 }
 
 pub fn sample_register_map(fills_gaps: Bool = false) -> RegisterMap {

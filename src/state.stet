@@ -2,9 +2,8 @@
 // the tank stays as it was and the other connections carry on.
 import shared_state { SharedState }
 import tasks
-import ./bit_map { BitMap }
 import ./device
-import ./register_map { RegisterMap }
+import ./device_map { DeviceMap }
 import ./switches { Switch }
 import ./tank { Tank }
 import ./units { tick }
@@ -12,47 +11,45 @@ import ./units { tick }
 pub shared port Shared = SharedState<State>
 
 pub type State {
-  map: Frozen<RegisterMap>,
-  bit_map: Frozen<BitMap>,
+  map: Frozen<DeviceMap>,
   tank: Tank,
   switches_on: Set<Switch>,
   last_tick: MonotonicTime,
 }
-  // The maps were checked against this tank's plant, so they can show whatever the tank holds.
-  claim @map.is_for(@tank.plant), @bit_map.is_for(@tank.plant)
+  // The map was checked against this tank's plant, so it can show whatever the tank holds.
+  claim @map.is_for(@tank.plant)
 
   // No switch is stale: one whose reading is at or past a mark shows it.
-  claim every switch in @bit_map.switches {
+  claim every switch in @map.bits.switches {
     if switch.verdict(@tank) is some(is_on) { @switches_on.has(switch) == is_on }
   }
 
-fn State.new(take map: RegisterMap, take bit_map: BitMap, now: MonotonicTime) -> State {
-  require bit_map.is_for(map.plant)
-  claim switches.have_followed(result.bit_map.switches, result.tank, Set(), result.switches_on)
+fn State.new(take map: DeviceMap, now: MonotonicTime) -> State {
+  claim switches.have_followed(result.map.bits.switches, result.tank, Set(), result.switches_on)
 
-  tank = Tank(map.plant)
+  tank = Tank(map.plant())
   var switches_on = Set<Switch>()
-  switches.judge(bit_map.switches, tank, edit switches_on)
-  State { tank, switches_on, map: Frozen.of(map), bit_map: Frozen.of(bit_map), last_tick: now }
+  switches.judge(map.bits.switches, tank, edit switches_on)
+  State { tank, switches_on, map: Frozen.of(map), last_tick: now }
 }
 
-pub fn new(take map: RegisterMap, take bit_map: BitMap) -> SharedState<State> {
-  shared_state.new(State(map, bit_map, Clock.monotonic()))
+pub fn new(take map: DeviceMap) -> SharedState<State> {
+  shared_state.new(State(map, Clock.monotonic()))
 }
 
 fn State.tick(edit self) {
   claim if succeeds { Tank.tick.calls.size == 1 }
-  claim switches.have_followed(@bit_map.switches, @tank, old @switches_on, @switches_on)
+  claim switches.have_followed(@map.bits.switches, @tank, old @switches_on, @switches_on)
 
   // An empty tank raises no alarm for liquid that isn't there, and clears none.
-  claim every switch in @bit_map.switches {
+  claim every switch in @map.bits.switches {
     if @tank.liquid.litres == 0 and switch.reading is :concentration {
       @switches_on.has(switch) == (old @switches_on).has(switch)
     }
   }
 
   @tank.tick()
-  switches.judge(@bit_map.switches, @tank, edit @switches_on)
+  switches.judge(@map.bits.switches, @tank, edit @switches_on)
 }
 
 // Runs every tick that's due, so the tank and its switches do the same however often they're asked.
@@ -74,7 +71,7 @@ fn State.catch_up(edit self, now: MonotonicTime) {
 fn State.answer(edit self, body: [u8], now: MonotonicTime) -> List<u8> {
   require not body.is_empty()
   claim never panics
-  claim before device.answer(_, _, _, _, _) { State.catch_up called }
+  claim before device.answer(_, _, _, _) { State.catch_up called }
 
   // The tank has caught up with this very reading of the clock, and the reply is the device's.
   claim now - @last_tick < 100ms
@@ -86,7 +83,7 @@ fn State.answer(edit self, body: [u8], now: MonotonicTime) -> List<u8> {
   claim if @last_tick == old @last_tick { @switches_on == old @switches_on }
 
   @catch_up(now)
-  device.answer(@map, @bit_map, edit @tank, @switches_on, body)
+  device.answer(@map, edit @tank, @switches_on, body)
 }
 
 // The whole request is one change, so no tick and no other caller can come between its registers
