@@ -4,6 +4,7 @@ part bit_map/reads, bit_map/writes
 import ./bit_points { BitPoint }
 import ./modbus { BitArea, BitReadCount, Exception }
 import ./plant { Plant }
+import ./problems { Problem }
 import ./switches { Switch }
 import ./tank { Command, Control, Tank, Trip }
 import ./units { Percent }
@@ -15,20 +16,6 @@ pub type OnPercent = Percent where it > 0
 
 // `on` is what writing 1 sets a control to, if it's off.
 pub data BitEntry { point: BitPoint, on: OnPercent = 100 }
-
-pub table BitProblem | explanation: Literal {
-  unknown_point      | "there's no such point for a coil or a discrete input"
-  on_is_unused       | "`on` is only for a control's coil"
-  on_out_of_range    | "`on` must be above 0, and at most 100"
-  mark_is_unused     | "`on_at` and `off_at` are only for a reading"
-  mark_is_missing    | "a switch needs both `on_at` and `off_at`"
-  mark_out_of_range  | "`on_at` and `off_at` must be within the reading's range"
-  marks_are_equal    | "`on_at` and `off_at` must be different"
-  too_many_switches  | "there can be at most 1,000 switches"
-  shared_address     | "it shares its address with an earlier entry"
-  reset_is_discrete  | "it has to be a coil, since it's only for writing"
-  written_twice      | "an earlier coil already writes this point"
-}
 
 pub type BitMap {
   // The plant that the entries were checked against.
@@ -83,7 +70,7 @@ spec fn BitMap.refuses(self, area: BitArea, address: Int, point: BitPoint) -> Bo
       and any (other_area, _), other in @entries { other_area is :coils and other.point == point })
 }
 
-pub fn BitMap.add(edit self, area: BitArea, address: u16, entry: BitEntry) fails BitProblem {
+pub fn BitMap.add(edit self, area: BitArea, address: u16, entry: BitEntry) fails Problem {
   claim fails == (old self).refuses(area, address, entry.point)
   claim identical(@plant, old @plant), @fills_gaps == old @fills_gaps
   claim if succeeds {
@@ -95,16 +82,16 @@ pub fn BitMap.add(edit self, area: BitArea, address: u16, entry: BitEntry) fails
   }
 
   point = entry.point
-  if not point.exists_in(@plant) { fail BitProblem.unknown_point }
-  if @entries.has((area, Int(address))) { fail BitProblem.shared_address }
-  if area is :discrete and point is :reset(_) { fail BitProblem.reset_is_discrete }
+  if not point.exists_in(@plant) { fail Problem.unknown_bit_point }
+  if @entries.has((area, Int(address))) { fail Problem.shared_address }
+  if area is :discrete and point is :reset(_) { fail Problem.reset_is_discrete }
   if area is :coils and point.is_writable() {
-    if @written_at.has(point) { fail BitProblem.written_twice }
+    if @written_at.has(point) { fail Problem.second_coil }
     @written_at[point] = address
   }
 
   if point is :switch(switch) {
-    if @switches.size >= max_switches { fail BitProblem.too_many_switches }
+    if @switches.size >= max_switches { fail Problem.too_many_switches }
     @switches.push(switch)
   }
 

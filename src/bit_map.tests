@@ -18,7 +18,7 @@ test "a read of bits has no gaps, and doesn't wrap around" {
 
 test "a bit can't name an inlet that the plant doesn't have" {
   var map = sample_bit_map()
-  expect map.add(:coils, 100, BitEntry { point: :control(:inlet(2)) }) fails :unknown_point
+  expect map.add(:coils, 100, BitEntry { point: :control(:inlet(2)) }) fails :unknown_bit_point
 }
 
 test "a 1 sets a control to its `on` unless it's on already, and a 0 shuts it" {

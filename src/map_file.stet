@@ -1,13 +1,14 @@
-// The map file: its shape, and how its rows become a register map and a bit map.
+// The map file: its shape, and how its rows become a DeviceMap.
 import json { Json }
-import ./bit_map { BitEntry, BitMap, BitProblem, OnPercent }
+import ./bit_map { BitEntry, BitMap, OnPercent }
 import ./bit_points { BitPoint }
 import ./device_map { DeviceMap }
 import ./encoding { Encoding, Format, WordOrder }
 import ./modbus { RegisterArea, BitArea }
 import ./plant { Plant }
 import ./points { Point, Reading }
-import ./register_map { RegisterEntry, Problem, RegisterMap }
+import ./problems { Problem }
+import ./register_map { RegisterEntry, RegisterMap }
 import ./switches { Switch }
 import ./units { Amount }
 
@@ -39,18 +40,78 @@ pub data MapFile is Json {
   discrete: List<BitRow> = [],
 }
 
-pub fn MapFile.device_map(self) -> DeviceMap fails BadRow | BadBitRow {
-  claim never panics
-
-  DeviceMap { registers: @register_map(), bits: @bit_map() }
-}
-
-pub data BadRow { area: RegisterArea, address: u16, point: Text, problem: Problem }
+// A row of any list that's refused. `kind` is what that list holds, such as "coil".
+pub data BadRow { kind: Literal, address: u16, point: Text, problem: Problem }
 
 pub BadRow is Shown {
-  fn text(self) -> LogLine {
-    "{@area} register {@address}, {@point}: {@problem.explanation}"
+  fn text(self) -> LogLine { "{@kind} {@address}, {@point}: {@problem.explanation}" }
+}
+
+// It fails with the first bad row.
+pub fn MapFile.device_map(self) -> DeviceMap fails BadRow {
+  claim never panics
+  claim if succeeds {
+    identical(result.registers.plant, Frozen.of(@plant))
+      and identical(result.bits.plant, Frozen.of(@plant))
+      and result.registers.fills_gaps == @fill_gaps
+      and result.bits.fills_gaps == @fill_gaps
   }
+
+  // Every row is in the map, and nothing else is.
+  claim if succeeds {
+    has_just_registers(result.registers, @holding, @input)
+      and has_just_bits(result.bits, @coils, @discrete)
+  }
+
+  var registers = RegisterMap(@plant, @fill_gaps)
+  for at, row in @holding {
+    invariant has_just_registers(registers, @holding[..at], [])
+
+    row.add_to(edit registers, :holding)
+  }
+
+  for at, row in @input {
+    invariant has_just_registers(registers, @holding, @input[..at])
+
+    row.add_to(edit registers, :input)
+  }
+
+  var bits = BitMap(@plant, @fill_gaps)
+  for at, row in @coils {
+    invariant has_just_bits(bits, @coils[..at], [])
+
+    row.add_to(edit bits, :coils)
+  }
+
+  for at, row in @discrete {
+    invariant has_just_bits(bits, @coils, @discrete[..at])
+
+    row.add_to(edit bits, :discrete)
+  }
+
+  DeviceMap { registers, bits }
+}
+
+spec fn has_just_registers(map: RegisterMap, holding: [RegisterRow], input: [RegisterRow]) -> Bool {
+  (every row in holding { row.is_held_by(map, :holding) })
+    and (every row in input { row.is_held_by(map, :input) })
+    and every (area, address), _ in map.entries {
+      match area {
+        :holding => any row in holding { row.address == address }
+        :input => any row in input { row.address == address }
+      }
+    }
+}
+
+spec fn has_just_bits(map: BitMap, coils: [BitRow], discrete: [BitRow]) -> Bool {
+  (every row in coils { row.is_held_by(map, :coils) })
+    and (every row in discrete { row.is_held_by(map, :discrete) })
+    and every (area, address), _ in map.entries {
+      match area {
+        :coils => any row in coils { row.address == address }
+        :discrete => any row in discrete { row.address == address }
+      }
+    }
 }
 
 // Whether the map has an entry at the row's address that's just what the row says.
@@ -63,66 +124,16 @@ spec fn RegisterRow.is_held_by(self, map: RegisterMap, area: RegisterArea) -> Bo
     and identical(entry.encoding.offset, @offset)
 }
 
-fn MapFile.register_map(self) -> RegisterMap fails BadRow {
-  claim never panics
-  claim if succeeds { identical(result.plant, Frozen.of(@plant)) }
-  claim if succeeds { result.fills_gaps == @fill_gaps }
-
-  // Every row is in the map, and nothing else is.
-  claim if succeeds {
-    (every row in @holding { row.is_held_by(result, :holding) })
-      and (every row in @input { row.is_held_by(result, :input) })
-  }
-
-  claim if succeeds {
-    every (area, address), _ in result.entries {
-      if area is :holding {
-        any row in @holding { row.address == address }
-      } else {
-        any row in @input { row.address == address }
-      }
-    }
-  }
-
-  var map = RegisterMap(@plant, @fill_gaps)
-  add_rows(edit map, :holding, @holding)
-  add_rows(edit map, :input, @input)
-  map
-}
-
-fn add_rows(edit map: RegisterMap, area: RegisterArea, rows: [RegisterRow]) fails BadRow {
-  claim identical(map.plant, old map.plant), map.fills_gaps == old map.fills_gaps
-  claim if succeeds {
-    every row in rows { row.is_held_by(map, area) }
-  }
-
-  claim every key, entry in old map.entries { identical(map.entries.get(key), some(entry)) }
-  claim every key, _ in map.entries {
-    (old map.entries).has(key) or any row in rows { key == (area, Int(row.address)) }
-  }
-
-  for row in rows {
-    invariant every key, entry in old map.entries { identical(map.entries.get(key), some(entry)) }
-
-    map.add(area, row.address, row.entry(map.plant)) catch problem {
-      fail BadRow { area, address: row.address, point: row.point, problem }
-    }
+fn RegisterRow.add_to(self, edit map: RegisterMap, area: RegisterArea) fails BadRow {
+  map.add(area, @address, @entry(map.plant)) catch problem {
+    fail BadRow { kind: area.noun, address: @address, point: @point, problem }
   }
 }
 
 fn RegisterRow.entry(self, plant: Plant) -> RegisterEntry fails Problem {
   RegisterEntry {
-    point: Point.named(@point, plant) else fail Problem.unknown_point,
+    point: Point.named(@point, plant) else fail Problem.unknown_register_point,
     encoding: Encoding { format: @format, scale: @scale, offset: @offset, word_order: @word_order },
-  }
-}
-
-pub data BadBitRow { area: BitArea, address: u16, point: Text, problem: BitProblem }
-
-pub BadBitRow is Shown {
-  fn text(self) -> LogLine {
-    kind: Literal = if @area is :coils { "coil" } else { "discrete input" }
-    "{kind} {@address}, {@point}: {@problem.explanation}"
   }
 }
 
@@ -150,52 +161,13 @@ spec fn BitRow.is_held_by(self, map: BitMap, area: BitArea) -> Bool {
     and @suits(entry.point, area, map.plant)
 }
 
-fn MapFile.bit_map(self) -> BitMap fails BadBitRow {
-  claim never panics
-  claim if succeeds { identical(result.plant, Frozen.of(@plant)) }
-  claim if succeeds { result.fills_gaps == @fill_gaps }
-
-  // Every row is in the map, and nothing else is.
-  claim if succeeds {
-    (every row in @coils { row.is_held_by(result, :coils) })
-      and (every row in @discrete { row.is_held_by(result, :discrete) })
-  }
-
-  claim if succeeds {
-    every (area, address), _ in result.entries {
-      if area is :coils {
-        any row in @coils { row.address == address }
-      } else {
-        any row in @discrete { row.address == address }
-      }
-    }
-  }
-
-  var map = BitMap(@plant, @fill_gaps)
-  add_bit_rows(edit map, :coils, @coils)
-  add_bit_rows(edit map, :discrete, @discrete)
-  map
-}
-
-fn add_bit_rows(edit map: BitMap, area: BitArea, rows: [BitRow]) fails BadBitRow {
-  claim identical(map.plant, old map.plant), map.fills_gaps == old map.fills_gaps
-  claim if succeeds {
-    every row in rows { row.is_held_by(map, area) }
-  }
-
-  claim every key, entry in old map.entries { map.entries.get(key) == entry }
-  claim every key, _ in map.entries {
-    (old map.entries).has(key) or any row in rows { key == (area, Int(row.address)) }
-  }
-
-  for row in rows {
-    map.add(area, row.address, row.entry(area, map.plant)) catch problem {
-      fail BadBitRow { area, address: row.address, point: row.point, problem }
-    }
+fn BitRow.add_to(self, edit map: BitMap, area: BitArea) fails BadRow {
+  map.add(area, @address, @entry(area, map.plant)) catch problem {
+    fail BadRow { kind: area.noun, address: @address, point: @point, problem }
   }
 }
 
-fn BitRow.entry(self, area: BitArea, plant: Plant) -> BitEntry fails BitProblem {
+fn BitRow.entry(self, area: BitArea, plant: Plant) -> BitEntry fails Problem {
   claim if succeeds {
     @describes(result, plant) and @suits(result.point, area, plant)
   }
@@ -208,22 +180,22 @@ fn BitRow.entry(self, area: BitArea, plant: Plant) -> BitEntry fails BitProblem 
 
   point = @bit_point(plant)
   on = @on else return BitEntry { point }
-  if area is not :coils or point is not :control(_) { fail BitProblem.on_is_unused }
-  BitEntry { point, on: OnPercent.of(on) else fail BitProblem.on_out_of_range }
+  if area is not :coils or point is not :control(_) { fail Problem.on_is_unused }
+  BitEntry { point, on: OnPercent.of(on) else fail Problem.on_out_of_range }
 }
 
-fn BitRow.bit_point(self, plant: Plant) -> BitPoint fails BitProblem {
+fn BitRow.bit_point(self, plant: Plant) -> BitPoint fails Problem {
   if Reading.from_name(@point) is some(reading) { return :switch(@switch(reading, plant)) }
-  point = BitPoint.named(@point, plant) else fail BitProblem.unknown_point
-  if @on_at is not none or @off_at is not none { fail BitProblem.mark_is_unused }
+  point = BitPoint.named(@point, plant) else fail Problem.unknown_bit_point
+  if @on_at is not none or @off_at is not none { fail Problem.mark_is_unused }
   point
 }
 
-fn BitRow.switch(self, reading: Reading, plant: Plant) -> Switch fails BitProblem {
-  on_at = @on_at else fail BitProblem.mark_is_missing
-  off_at = @off_at else fail BitProblem.mark_is_missing
+fn BitRow.switch(self, reading: Reading, plant: Plant) -> Switch fails Problem {
+  on_at = @on_at else fail Problem.mark_is_missing
+  off_at = @off_at else fail Problem.mark_is_missing
   top = Point.reading(reading).top(plant)
-  if not (0 <= on_at <= top and 0 <= off_at <= top) { fail BitProblem.mark_out_of_range }
-  if on_at == off_at { fail BitProblem.marks_are_equal }
+  if not (0 <= on_at <= top and 0 <= off_at <= top) { fail Problem.mark_out_of_range }
+  if on_at == off_at { fail Problem.marks_are_equal }
   Switch { reading, on_at, off_at }
 }

@@ -4,25 +4,33 @@ fn row(address: u16, point: Str, format: Format = :uint16, scale: F64 = 1) -> Re
   RegisterRow { address, point, format, scale }
 }
 
-fn problem_with(holding: [RegisterRow] = [], input: [RegisterRow] = []) -> Problem? {
-  _ = MapFile { plant: plant_holding(0), holding, input }.register_map() catch bad {
-    return bad.problem
-  }
+fn bit(address: u16, point: Str, on: Amount? = none) -> BitRow { BitRow { address, point, on } }
 
+fn switch(address: u16, point: Str, on_at: Amount?, off_at: Amount?) -> BitRow {
+  BitRow { address, point, on_at, off_at }
+}
+
+fn problem_in(file: MapFile) -> Problem? {
+  _ = file.device_map() catch bad { return bad.problem }
   none
+}
+
+fn problem_with(holding: [RegisterRow] = [], input: [RegisterRow] = []) -> Problem? {
+  problem_in(MapFile { plant: plant_holding(0), holding, input })
+}
+
+fn bit_problem_with(coils: [BitRow] = [], discrete: [BitRow] = []) -> Problem? {
+  problem_in(MapFile { plant: plant_holding(0), coils, discrete })
 }
 
 test "a row's fields reach its entry" {
   text =
     `{"address":7,"point":"drain","type":"int32","scale":2,"offset":3,"word_order":"low_first"}`
-  map = MapFile {
-    plant: plant_holding(0),
-    holding: [json.decode<RegisterRow>(text)],
-  }.register_map()
+  map = MapFile { plant: plant_holding(0), holding: [json.decode<RegisterRow>(text)] }.device_map()
 
   encoding = Encoding { format: :int32, scale: 2, offset: 3, word_order: :low_first }
-  expect map.entries.keys() == [(:holding, 7)]
-  expect map.entries.values() == [RegisterEntry { point: :control(:drain), encoding }]
+  expect map.registers.entries.keys() == [(:holding, 7)]
+  expect map.registers.entries.values() == [RegisterEntry { point: :control(:drain), encoding }]
 }
 
 test "entries can't overlap, in either order, or run past the last register" {
@@ -42,23 +50,13 @@ test "a register has to show its point's whole range" {
 }
 
 test "a control is written in one place, and may be shown in others" {
-  expect problem_with([row(0, "drain"), row(9, "drain", :float32)]) == :written_twice
-  expect problem_with([row(0, "reset"), row(1, "reset")]) == :written_twice
+  expect problem_with([row(0, "drain"), row(9, "drain", :float32)]) == :second_holding_entry
+  expect problem_with([row(0, "reset"), row(1, "reset")]) == :second_holding_entry
   expect problem_with([row(0, "drain")], input: [row(0, "drain"), row(1, "drain")]) is none
   expect problem_with(input: [row(0, "reset")]) == :reset_is_input
 }
 
-expect problem_with([row(0, "inlet.oil")]) == :unknown_point
-
-fn bit(address: u16, point: Str, on: Amount? = none) -> BitRow { BitRow { address, point, on } }
-
-fn bit_problem_with(coils: [BitRow] = [], discrete: [BitRow] = []) -> BitProblem? {
-  _ = MapFile { plant: plant_holding(0), coils, discrete }.bit_map() catch bad {
-    return bad.problem
-  }
-
-  none
-}
+expect problem_with([row(0, "inlet.oil")]) == :unknown_register_point
 
 test "each list of bits has its own addresses, and an address has one entry" {
   address = u16(each(0, 65_535))
@@ -70,8 +68,8 @@ test "each list of bits has its own addresses, and an address has one entry" {
 
 test "a point is written by one coil, and may be shown by other bits" {
   point = each("drain", "inlet.brine", "reset.overheat")
-  expect bit_problem_with([bit(0, point), bit(9, point)]) == :written_twice
-  expect bit_problem_with([bit(0, "drain", 10), bit(1, "drain", 20)]) == :written_twice
+  expect bit_problem_with([bit(0, point), bit(9, point)]) == :second_coil
+  expect bit_problem_with([bit(0, "drain", 10), bit(1, "drain", 20)]) == :second_coil
   expect bit_problem_with([bit(0, "trip.overheat"), bit(1, "trip.overheat")]) is none
   expect bit_problem_with([bit(0, "drain")], [bit(0, "drain"), bit(1, "drain")]) is none
   expect bit_problem_with(discrete: [bit(0, "reset.overheat")]) == :reset_is_discrete
@@ -86,13 +84,9 @@ test "`on` is a percent above 0, and only for a control's coil" {
 }
 
 test "bits and registers each have points that the other lacks" {
-  expect bit_problem_with([bit(0, each("trips", "reset"))]) == :unknown_point
+  expect bit_problem_with([bit(0, each("trips", "reset"))]) == :unknown_bit_point
   point = each("reset.overheat", "trip.overheat", "cause.overheat", "ready.heater")
-  expect problem_with([row(0, point)]) == :unknown_point
-}
-
-fn switch(address: u16, point: Str, on_at: Amount?, off_at: Amount?) -> BitRow {
-  BitRow { address, point, on_at, off_at }
+  expect problem_with([row(0, point)]) == :unknown_register_point
 }
 
 test "a switch has two different marks, within its reading's range" {

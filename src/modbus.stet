@@ -11,10 +11,16 @@ const max_bit_read_count = 2000
 const max_bit_write_count = 1968
 
 // The two areas of registers, each numbered from 0. Callers can only read the input registers.
-pub type RegisterArea = holding | input
+pub table RegisterArea | noun: Literal {
+  holding              | "holding register"
+  input                | "input register"
+}
 
 // The two areas of bits, each numbered from 0 too. Callers can only read the discrete inputs.
-pub type BitArea = coils | discrete
+pub table BitArea | noun: Literal {
+  coils           | "coil"
+  discrete        | "discrete input"
+}
 
 pub table Exception | code: u8 {
   illegal_function  | 1

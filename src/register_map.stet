@@ -5,6 +5,7 @@ import ./encoding { Encoding }
 import ./modbus { RegisterArea, Exception, RegisterReadCount }
 import ./plant { Plant }
 import ./points { Point }
+import ./problems { Problem }
 import ./tank { Command, Control, Tank, Trip }
 import ./units { Amount }
 
@@ -12,16 +13,6 @@ import ./units { Amount }
 pub data RegisterEntry { point: Point, encoding: Encoding }
 
 pub fn RegisterEntry.size(self) -> Int { @encoding.format.word_count }
-
-pub table Problem | explanation: Literal {
-  unknown_point   | "there's no such point"
-  bits_are_scaled | "it holds bits, so it must be a uint16 with no scale or offset"
-  cannot_show     | "with this scale and offset, the type can't show the point's whole range"
-  past_the_end    | "its second register would be past 65535"
-  overlap         | "it shares a register with an earlier entry"
-  reset_is_input  | "it has to be a holding register, since it's only for writing"
-  written_twice   | "an earlier holding register already writes this point"
-}
 
 // Whether the plant has the entry's point, and the encoding can show all of that point's values.
 pub spec fn RegisterEntry.suits(self, plant: Plant) -> Bool {
@@ -101,7 +92,7 @@ pub fn RegisterMap.add(edit self, area: RegisterArea, address: u16, entry: Regis
   }
 
   RegisterEntry { point, encoding } = entry
-  if not point.exists_in(@plant) { fail Problem.unknown_point }
+  if not point.exists_in(@plant) { fail Problem.unknown_register_point }
   if point is :trips | :reset and not encoding.is_plain_word() { fail Problem.bits_are_scaled }
   if not encoding.can_show(point.top(@plant)) { fail Problem.cannot_show }
 
@@ -111,7 +102,7 @@ pub fn RegisterMap.add(edit self, area: RegisterArea, address: u16, entry: Regis
   if last > 0xFFFF { fail Problem.past_the_end }
   if area is :input and point is :reset { fail Problem.reset_is_input }
   if area is :holding and point.is_writable() {
-    if @written_at.has(point) { fail Problem.written_twice }
+    if @written_at.has(point) { fail Problem.second_holding_entry }
     @written_at[point] = first
   }
 

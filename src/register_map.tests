@@ -68,7 +68,7 @@ test "one write can reset a trip and open what it shut, though the reset comes l
 test "an entry can't name an inlet that the plant doesn't have" {
   var map = sample_register_map()
   entry = RegisterEntry { point: :control(:inlet(2)), encoding: Encoding { format: :uint16 } }
-  expect map.add(:holding, 100, entry) fails :unknown_point
+  expect map.add(:holding, 100, entry) fails :unknown_register_point
 }
 
 // The drain, `reset` and 121 inlets fill the longest write that Modbus allows.
