@@ -2,11 +2,14 @@
 part bit_map/reads, bit_map/writes
 
 import ./bit_points { BitPoint }
+import ./commands { Command }
+import ./controls { Control }
 import ./modbus { BitArea, BitReadCount, Exception }
 import ./plant { Plant }
 import ./problems { Problem }
 import ./switches { Switch }
-import ./tank { Command, Control, Tank, Trip }
+import ./tank { Tank }
+import ./trips { Trip }
 import ./units { Percent }
 
 // Every tick visits every switch.

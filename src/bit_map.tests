@@ -1,5 +1,5 @@
+import ./controls { Controls }
 import ./samples { operate, plant_holding, sample_bit_map, tank_holding }
-import ./tank { Controls }
 
 test "a read gives each bit's own point" {
   tank = tank_holding(900)

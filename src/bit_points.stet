@@ -1,9 +1,11 @@
 // The things in the tank that a coil or a discrete input can be tied to, and their names in a map
 // file.
+import ./controls { Control }
 import ./plant { Plant }
 import ./points { Point }
 import ./switches { Switch }
-import ./tank { Control, Tank, Trip }
+import ./tank { Tank }
+import ./trips { Trip }
 
 pub type BitPoint =
   | control(Control)

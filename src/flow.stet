@@ -1,7 +1,7 @@
 // What the valves do to the liquid in one tick.
+import ./controls { Controls }
 import ./liquid { Liquid, Quality }
 import ./plant { Plant, litres_per_tick }
-import ./tank { Controls }
 import ./units { Fine }
 
 // What a tick should leave in the tank, in billionths of a litre.

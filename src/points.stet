@@ -1,6 +1,8 @@
 // The things in the tank that a register can be tied to, and their names in a map file.
+import ./controls { Control }
 import ./plant { Plant }
-import ./tank { Control, Tank, Trip }
+import ./tank { Tank }
+import ./trips { Trip }
 import ./units { Amount, Fine, to_amount }
 
 pub type Reading = level | volume | temperature | concentration

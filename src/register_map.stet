@@ -1,12 +1,15 @@
 // Ties register addresses to points, and reads and writes runs of them.
 part register_map/reads, register_map/slots, register_map/writes
 
+import ./commands { Command }
+import ./controls { Control }
 import ./encoding { Encoding }
 import ./modbus { RegisterArea, Exception, RegisterReadCount }
 import ./plant { Plant }
 import ./points { Point }
 import ./problems { Problem }
-import ./tank { Command, Control, Tank, Trip }
+import ./tank { Tank }
+import ./trips { Trip }
 import ./units { Amount }
 
 // One value, in one register or two.

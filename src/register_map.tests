@@ -1,7 +1,7 @@
+import ./controls { Controls }
 import ./encoding { Format, WordOrder }
 import ./plant { Inlet }
 import ./samples { operate, plant_holding, sample_register_map, tank_holding }
-import ./tank { Controls }
 import ./units { Percent }
 
 test "a read gives each point in its own encoding" {

@@ -1,6 +1,8 @@
 // What several modules' tests share.
 import ./bit_map { BitEntry, BitMap, OnPercent }
 import ./bit_points { BitPoint }
+import ./commands { Command }
+import ./controls { Control }
 import ./device_map { DeviceMap }
 import ./encoding { Encoding }
 import ./liquid { Liquid }
@@ -9,7 +11,8 @@ import ./plant { Heater, Inlet, Plant }
 import ./points { Point }
 import ./register_map { RegisterEntry, RegisterMap }
 import ./switches { Switch }
-import ./tank { Command, Control, Tank, Trip }
+import ./tank { Tank }
+import ./trips { Trip }
 import ./units { Litres, Percent }
 
 // Each valve passes a litre a tick when it's fully open, and the heater warms 100 litres by a
