@@ -1,6 +1,6 @@
 // The equipment, as the map file describes it. None of this changes while the server runs.
 import json { Json }
-import ./liquid { Liquid, Quality }
+import ./liquid { Liquid, Quality, move_toward }
 import ./units {
   Celsius, Concentration, Fine, Kilowatts, Litres, LitresPerMinute, Percent, fine_per_billionth,
   tick, ticks_per_minute,
@@ -47,6 +47,14 @@ pub fn litres_per_tick(flow: LitresPerMinute, opening: Percent) -> Litres {
   Litres.units(
     flow.units.mul_div(opening.units, fully_open.units * ticks_per_minute, :half_even) else never
   )
+}
+
+// The time constant of the heat that the tank exchanges with the room.
+const cooling_ticks = 60 * ticks_per_minute
+
+// A temperature, after the room has cooled or warmed it for one tick.
+pub fn Plant.toward_room(self, celsius: Celsius) -> Celsius {
+  move_toward(celsius, @room_celsius, 1, cooling_ticks)
 }
 
 // Every liquid is taken to hold heat as water does.

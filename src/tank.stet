@@ -4,11 +4,11 @@ part tank/interlocks, tank/tick
 import ./commands { Command }
 import ./controls { Control, Controls }
 import ./flow { after_flow, expected_volume }
-import ./liquid { Liquid, is_part_way, move_toward }
+import ./liquid { Liquid, is_part_way }
 import ./plant { Plant }
 import ./probe { Probe }
 import ./trips { Trip, latch_trips }
-import ./units { Celsius, Percent, ticks_per_minute }
+import ./units { Celsius, Percent }
 
 pub type Tank {
   // Each request works on a copy of the tank, which shares this.

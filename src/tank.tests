@@ -1,6 +1,8 @@
 import ./plant { Heater, Inlet, litres_per_tick }
 import ./samples { operate, plant_holding, tank_holding }
-import ./units { Amount, Concentration, Fine, Kilowatts, Litres, LitresPerMinute, to_amount }
+import ./units {
+  Amount, Concentration, Fine, Kilowatts, Litres, LitresPerMinute, ticks_per_minute, to_amount,
+}
 
 const water = Control.inlet(0)
 const brine = Control.inlet(1)

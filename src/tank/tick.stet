@@ -1,9 +1,6 @@
 // What a tick of time does to the tank.
 part of tank
 
-// The time constant of the heat that the tank exchanges with the room.
-const cooling_ticks = 60 * ticks_per_minute
-
 pub fn Tank.tick(edit self) {
   claim never panics
 
@@ -46,17 +43,11 @@ pub fn Tank.tick(edit self) {
         }
   }
 
-  // The probe follows the new blend, as fast as the stirrer is set. In an empty tank it keeps
-  // its concentration, and only the room moves its temperature.
-  claim if @liquid.litres > 0 {
-    @probe.has_followed(old @probe, @liquid, old @controls.stirrer)
-  } else {
-    @probe.concentration == old @probe.concentration
-      and is_part_way(@probe.celsius, old @probe.celsius, @plant.room_celsius, 1, 36_000)
-  }
+  // The probe follows what the tick leaves in the tank.
+  claim @probe.has_followed(old @probe, @plant, @liquid, old @controls.stirrer)
 
   var liquid = after_flow(@plant, @controls, @liquid)
-  liquid.celsius = move_toward(liquid.celsius, @plant.room_celsius, 1, cooling_ticks)
+  liquid.celsius = @plant.toward_room(liquid.celsius)
 
   // If the flow has just uncovered the heater, it gives no heat, and trips below.
   if liquid.litres >= @plant.heater.covered_litres {
@@ -64,11 +55,6 @@ pub fn Tank.tick(edit self) {
   }
 
   @liquid = liquid
-  if liquid.litres > 0 {
-    @probe.follow(liquid, @controls.stirrer)
-  } else {
-    @probe.celsius = move_toward(@probe.celsius, @plant.room_celsius, 1, cooling_ticks)
-  }
-
+  @probe.follow(@plant, liquid, @controls.stirrer)
   latch_trips(@plant, liquid, edit @controls, edit @trips)
 }
