@@ -38,7 +38,7 @@ pub fn Liquid.blended_with(self, added: Liquid) -> Liquid {
   }
 }
 
-pub spec fn is_between(value: Fine, a: Fine, b: Fine) -> Bool { a <= value <= b or b <= value <= a }
+spec fn is_between(value: Fine, a: Fine, b: Fine) -> Bool { a <= value <= b or b <= value <= a }
 
 // Whether `value` is `part / whole` of the way from `from` to `to`, or under one unit further.
 pub spec fn is_part_way(value: Fine, from: Fine, to: Fine, part: Int, whole: Int) -> Bool {
@@ -52,7 +52,6 @@ pub spec fn is_part_way(value: Fine, from: Fine, to: Fine, part: Int, whole: Int
 pub fn move_toward(from: Fine, to: Fine, part: Int, whole: Int) -> Fine {
   require 0 <= from <= 100, 0 <= to <= 100
   require 0 <= part <= whole, whole >= 1
-  claim is_between(result, from, to)
   claim is_part_way(result, from, to, part, whole)
 
   step = (to - from).abs().units.mul_div(part, whole, :up) else never

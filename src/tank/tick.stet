@@ -4,14 +4,7 @@ part of tank
 pub fn Tank.tick(edit self) {
   claim never panics
 
-  // Time never resets a trip, and the heater never goes off without one.
-  claim every trip: Trip {
-    if (old @trips).has(trip) { @trips.has(trip) }
-  }
-
-  claim @controls.heater == old @controls.heater or @trips.has(:dry_heater) or @trips.has(:overheat)
-
-  // A trip latches when its mark is passed, and at no other time.
+  // A trip stays latched, and latches when its mark is passed and at no other time.
   claim @trips.has(:high_level)
     == ((old @trips).has(:high_level) or @liquid.litres >= @plant.high_level_litres)
   claim @trips.has(:dry_heater)
@@ -20,7 +13,8 @@ pub fn Tank.tick(edit self) {
   claim @trips.has(:overheat)
     == ((old @trips).has(:overheat) or @liquid.celsius >= @plant.heater.trip_celsius)
 
-  // Nothing else moves but what a trip shuts off.
+  // No control moves but what a trip shuts off.
+  claim @controls.heater == old @controls.heater or @trips.has(:dry_heater) or @trips.has(:overheat)
   claim @controls.inlets == old @controls.inlets or @trips.has(:high_level)
   claim @controls.drain == old @controls.drain, @controls.stirrer == old @controls.stirrer
   claim identical(@plant, old @plant)
