@@ -1,4 +1,8 @@
 // How a number is held in one or two registers: its type, its scaling and its word order.
+//
+// This file does the work. Its claims are worded in the terms of encoding/rules.stet.
+part encoding/lemmas, encoding/rules
+
 import ./units { Amount }
 
 pub table Format | word_count: Int {
@@ -23,52 +27,6 @@ pub data Encoding {
 pub fn Encoding.is_plain_word(self) -> Bool { @format is :uint16 and @scale == 1 and @offset == 0 }
 
 fn Encoding.scaled(self, value: Amount) -> F64 { units.float(value) * @scale + @offset }
-
-// Whether the words hold the value, as README.md's table of an entry's fields describes it.
-pub spec fn Encoding.shows(self, value: Amount, words: [u16]) -> Bool {
-  wanted = F64(value.units) / 1e9 * @scale + @offset
-  words.size == @format.word_count and @format.stands_for(@bits_in(words), wanted)
-}
-
-// Whether the words are the number that the value reads as. A float's 0 and -0 are one number.
-pub spec fn Encoding.reads_as(self, value: Amount, words: [u16]) -> Bool {
-  opaque
-
-  claim if @can_hold(value) and @shows(value, words) { result } by {
-    unfold @format.stands_for(@bits_in(words), @scaled(value))
-  }
-
-  @can_hold(value)
-    and if @format is :float32 {
-      F64(F32.from_bits(u32(@bits_in(words)))) == F64(F32(@scaled(value)))
-    } else {
-      @format.stands_for(@bits_in(words), @scaled(value))
-    }
-}
-
-spec fn Encoding.bits_in(self, words: [u16]) -> Int {
-  match (words, @word_order) {
-    ([high, low], :high_first) | ([low, high], :low_first) => 65_536 * high + low
-    else => words.first() else 0
-  }
-}
-
-// The whole number that an integer format's bits hold. The signed ones are in two's complement.
-spec fn Format.count_in(self, bits: Int) -> Int {
-  if self is :int16 and bits >= 0x8000 { return bits - 0x1_0000 }
-  if self is :int32 and bits >= 0x8000_0000 { return bits - 0x1_0000_0000 }
-  bits
-}
-
-// Whether the bits are the nearest that the format has to the number.
-spec fn Format.stands_for(self, bits: Int, number: F64) -> Bool {
-  opaque
-  if self is :float32 {
-    return F32(number).is_finite() and bits == F32(number).bits()
-  }
-
-  number.round().to_int() is some(nearest) and nearest == @count_in(bits)
-}
 
 // Returns none if the scaled value doesn't fit the format.
 pub fn Encoding.encode(self, value: Amount) -> List<u16>? {
@@ -117,22 +75,6 @@ pub fn Encoding.can_show(self, top: Amount) -> Bool {
 // What a caller makes of the registers. A float's 0 and -0 are different words, but one number.
 fn Encoding.shown_number(self, value: Amount) -> F64 {
   @format.from_bits(@format.to_bits(@scaled(value)))
-}
-
-proof fn holds_all_between(encoding: Encoding, top: Amount, value: Amount) {
-  require 0 <= value <= top <= 1_000_000, encoding.can_hold(0), encoding.can_hold(top)
-  claim encoding.can_hold(value)
-
-  prove encoding.scaled(0).is_finite() and encoding.scaled(top).is_finite()
-
-  scaling_keeps_order(units.float(value), units.float(top), encoding.scale, encoding.offset)
-}
-
-proof fn scaling_keeps_order(value: F64, top: F64, scale: F64, offset: F64) {
-  require 0.0 <= value <= top <= 2e6
-  require (0.0 * scale + offset).is_finite(), (top * scale + offset).is_finite()
-  claim 0.0 * scale + offset <= value * scale + offset <= top * scale + offset
-    or top * scale + offset <= value * scale + offset <= 0.0 * scale + offset
 }
 
 // What writing the words asks of a point that's now at `current`. That's a value from 0 to `top`,
