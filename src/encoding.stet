@@ -26,12 +26,10 @@ pub data Encoding {
 
 pub fn Encoding.is_plain_word(self) -> Bool { @format is :uint16 and @scale == 1 and @offset == 0 }
 
-fn Encoding.scaled(self, value: Amount) -> F64 { units.float(value) * @scale + @offset }
-
 // Returns none if the scaled value doesn't fit the format.
 pub fn Encoding.encode(self, value: Amount) -> List<u16>? {
   claim if result is some(words) { words.size == @format.word_count }
-  claim if result is some(words) { @shows(value, words) }
+  claim if result is some(words) { @shows_exact_words(value, words) }
   claim (result is not none) == @can_hold(value)
   claim never panics
 
@@ -69,12 +67,7 @@ pub fn Encoding.can_show(self, top: Amount) -> Bool {
     holds_all_between(self, top, value)
   }
 
-  @can_hold(0) and @can_hold(top) and @shown_number(0) != @shown_number(top)
-}
-
-// What a caller makes of the registers. A float's 0 and -0 are different words, but one number.
-fn Encoding.shown_number(self, value: Amount) -> F64 {
-  @format.from_bits(@format.to_bits(@scaled(value)))
+  @can_hold(0) and @can_hold(top) and @value_to_number(0) != @value_to_number(top)
 }
 
 // What writing the words asks of a point that's now at `current`. That's a value from 0 to `top`,
@@ -83,15 +76,15 @@ pub fn Encoding.decode(self, words: [u16], top: Amount, current: Amount) -> Amou
   require words.size == @format.word_count, 0 <= current <= top
   claim if result is some(value) { 0 <= value <= top }
   claim never panics
-  claim if @reads_as(0, words) { result == 0 }
-  claim if @reads_as(top, words) and not @reads_as(0, words) { result == top }
+  claim if @shows_same_number(0, words) { result == 0 }
+  claim if @shows_same_number(top, words) and not @shows_same_number(0, words) { result == top }
 
-  spec is_end = @reads_as(0, words) or @reads_as(top, words)
-  claim if @reads_as(current, words) and not is_end { result == current }
+  spec is_end = @shows_same_number(0, words) or @shows_same_number(top, words)
+  claim if @shows_same_number(current, words) and not is_end { result == current }
 
   // Any other number is scaled back to the nearest billionth, which must be in range and not 0.
-  claim if not @reads_as(current, words) and not is_end {
-    number = @format.from_bits(u32(@bits_in(words)))
+  claim if not @shows_same_number(current, words) and not is_end {
+    number = @format.from_bits(u32(@joined_bits(words)))
     match ((number - @offset) / @scale * 1e9).round_half_even().to_int() {
       some(billionths) if 0 < billionths <= top.units => result == Amount.units(billionths)
       else => result is none
@@ -101,26 +94,35 @@ pub fn Encoding.decode(self, words: [u16], top: Amount, current: Amount) -> Amou
   // A value may be rounded in its registers, and writing it back mustn't move it. The ends come
   // first, so that what "off" reads as always means off, and not slightly on or out of range.
   for known in [0, top, current] {
-    if @is_number_for(known, words) { return known }
+    if @numbers_match(known, words) { return known }
   }
 
-  billionths = (@number_in(words) - @offset) / @scale * 1e9
+  billionths = (@words_to_number(words) - @offset) / @scale * 1e9
   value = Amount.units(try billionths.round_half_even().to_int())
 
   // No other number may round to 0. A round float does when its words are swapped.
   if 0 < value <= top { value } else { none }
 }
 
-fn Encoding.is_number_for(self, value: Amount, words: [u16]) -> Bool {
+// It compares numbers and not words, so that a float's 0 matches its -0.
+fn Encoding.numbers_match(self, value: Amount, words: [u16]) -> Bool {
   require words.size == @format.word_count
-  claim result == @reads_as(value, words)
+  claim result == @shows_same_number(value, words)
 
-  @can_hold(value) and @shown_number(value) == @number_in(words)
+  @can_hold(value) and @value_to_number(value) == @words_to_number(words)
 }
 
-fn Encoding.number_in(self, words: [u16]) -> F64 {
+fn Encoding.scaled(self, value: Amount) -> F64 { units.float(value) * @scale + @offset }
+
+// The number that a caller would read for the value, once it's scaled and rounded.
+fn Encoding.value_to_number(self, value: Amount) -> F64 {
+  @format.from_bits(@format.to_bits(@scaled(value)))
+}
+
+// The number that a caller sent, still scaled.
+fn Encoding.words_to_number(self, words: [u16]) -> F64 {
   require words.size == @format.word_count
-  claim identical(result, @format.from_bits(u32(@bits_in(words))))
+  claim identical(result, @format.from_bits(u32(@joined_bits(words))))
 
   @format.from_bits(match (words, @word_order) {
     ([high, low], :high_first) | ([low, high], :low_first) => (u32(high) << 16) | u32(low)
@@ -141,7 +143,7 @@ fn Format.can_hold(self, number: F64) -> Bool {
 
 fn Format.to_bits(self, number: F64) -> u32 {
   require @can_hold(number)
-  claim @stands_for(result, number), @word_count == 2 or result <= 0xFFFF
+  claim @is_nearest(result, number), @word_count == 2 or result <= 0xFFFF
 
   if self is :float32 { return F32(number).bits() }
   count = number.round().to_int() else never
@@ -156,7 +158,7 @@ fn Format.from_bits(self, bits: u32) -> F64 {
   require @word_count == 2 or bits <= 0xFFFF
   claim identical(
     result,
-    if self is :float32 { F64(F32.from_bits(bits)) } else { F64(@count_in(bits)) },
+    if self is :float32 { F64(F32.from_bits(bits)) } else { F64(@integer_value(bits)) },
   )
 
   match self {

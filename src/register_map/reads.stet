@@ -21,7 +21,7 @@ pub spec fn RegisterMap.can_read(self, area: RegisterArea, start: Int, count: In
 spec fn RegisterEntry.shows(self, tank: Tank, words: [u16], offset: Int) -> Bool {
   0 <= offset <= words.size - @size()
     and @point.exists_in(tank.plant)
-    and @encoding.shows(@point.value(tank), words[offset..offset + @size()])
+    and @encoding.shows_exact_words(@point.value(tank), words[offset..offset + @size()])
 }
 
 // Whether every value that starts in this run of words is shown as it is in this one tank, and

@@ -154,7 +154,7 @@ spec fn RegisterMap.piece_for(
 // Whether the write gives the control the number that `value` reads as in its registers.
 spec fn RegisterMap.sends(self, control: Control, value: Amount, start: Int, words: [u16]) -> Bool {
   @piece_for(control, start, words) is some((entry, own_words))
-    and entry.encoding.reads_as(value, own_words)
+    and entry.encoding.shows_same_number(value, own_words)
 }
 
 // Whether the write gives the control what a read would show now, and that isn't 0 or 100% unless
@@ -168,7 +168,7 @@ spec fn RegisterMap.writes_back(
 ) -> Bool {
   tank.controls.has(control)
     and @piece_for(control, start, words) is some((entry, own_words))
-    and entry.encoding.shows(tank.controls.get(control), own_words)
+    and entry.encoding.shows_exact_words(tank.controls.get(control), own_words)
     and (tank.controls.get(control) == 0 or not @sends(control, 0, start, words))
     and (tank.controls.get(control) == 100 or not @sends(control, 100, start, words))
 }
