@@ -1,11 +1,14 @@
 # Mixing tank
 
-A Modbus TCP server that plays a mixing tank, for trying control screens on. A map file describes the tank, and ties its valves, stirrer, heater and readings to registers, coils and discrete inputs.
+This server plays a mixing tank over Modbus TCP, so that people who build control screens have a plant to try them on. Callers work its inlet valves, stirrer, heater and drain, and read its level, temperature, concentration and trips while the liquids blend in real time. A map file describes the tank, and says which register or bit is tied to what.
+
+## Running it
+Build the server, and start it on the sample map:
 
     stet build
     tmp/main --listen 127.0.0.1:5020 --map maps/brine.json
 
-This opens both inlets of that tank, starts the stirrer, and reads it three seconds later:
+It prints `listening on 127.0.0.1:5020`, and runs until you press Ctrl-C. Leave it running, and point your screen at that address. Or run this script with Python 3 in a second terminal. It opens both inlets, starts the stirrer, and reads the tank three seconds later.
 
 ```python
 import socket, struct, time
@@ -15,17 +18,42 @@ def ask(body):
     tank.sendall(struct.pack(">HHHB", 1, 0, len(body) + 1, 1) + body)
     return tank.recv(260)[7:]
 
+# Write holding registers 0 to 3: the water, brine, drain and stirrer, in tenths of a percent.
 ask(struct.pack(">BHHB4H", 16, 0, 4, 8, 1000, 1000, 0, 1000))
 time.sleep(3)
+
+# Read input registers 0 to 4: the level, the volume and the temperature.
 level, millilitres, celsius = struct.unpack(">HIf", ask(struct.pack(">BHH", 4, 0, 5))[2:])
 print(level / 100, "%", millilitres / 1000, "litres", round(celsius, 1), "°C")
 ```
 
-Modbus has no sign-in, so anyone who can reach the port can work the tank. Nothing is saved.
+On a server that has just started, it prints this, or a little more liquid if an extra tick of 100 ms slips in:
+
+    4.5 % 45.0 litres 18.9 °C
+
+The inlets stay open after the script ends, until the high-level trip shuts them at 950 litres. Nothing is saved, so restart the server to begin again. Modbus has no sign-in, so anyone who can reach the port can work the tank.
 
 ## The map file
-Start from [maps/brine.json](maps/brine.json). Under `plant`, volumes are in litres (up to a million), flows in litres a minute through a fully open valve, temperatures in °C from 0 to 100, and concentrations in percent. There can be up to 1,000 inlets.
+The map file is JSON, and the easiest way to write one is to copy [maps/brine.json](maps/brine.json). If something in it is wrong, the server says why and exits with 2.
 
+### The plant
+`plant` describes the equipment, and needs all of these fields:
+
+| Field | Meaning |
+|-|-|
+| `capacity_litres` | The most that the tank can hold |
+| `high_level_litres` | The volume that trips the inlets, which can't be more than the capacity |
+| `room_celsius` | The temperature that the tank drifts toward |
+| `start` | The `litres`, `celsius` and `concentration` of the liquid at the start, which has to fit in the tank |
+| `inlets` | A list of up to 1,000 inlets. Each has a `name` of its own, a `flow`, and the `celsius` and `concentration` of its liquid |
+| `drain_flow` | The drain's flow |
+| `heater.kilowatts` | The heater's full power, up to 100,000 |
+| `heater.covered_litres` | The least volume that covers the heater, which is at least 0.001 and below `high_level_litres` |
+| `heater.trip_celsius` | The temperature that trips the heater |
+
+Volumes are in litres, and a flow is the litres a minute through a fully open valve. Both run from 0 to a million. Temperatures are in °C and concentrations in percent, and both run from 0 to 100.
+
+### Registers
 `holding` and `input` list the registers. Each entry has these fields:
 
 | Field | Meaning |
@@ -74,7 +102,7 @@ With it on, an address that no entry of that list uses reads as 0, by functions 
 - a write that covers an unused address, even if it writes 0 there
 
 ## The tank
-It moves in ticks of 100 ms. In each, the drain runs, the inlets blend in by volume, the room draws heat off with a time constant of an hour, and the heater warms the liquid as if it were water. The probe lags behind the blend, with a time constant of a minute in still liquid and 3 seconds at the stirrer's full speed.
+The tank moves in ticks of 100 ms. In each, the drain runs, the inlets blend in by volume, the room draws heat off with a time constant of an hour, and the heater warms the liquid as if it were water. The probe lags behind the blend, with a time constant of a minute in still liquid and 3 seconds at the stirrer's full speed.
 
 In a tick that ends with exactly 0 litres, the concentration that's shown stays as it was. The temperature that's shown moves toward the room's, with the room's time constant, whatever the stirrer does. Once there's liquid again, both go on from where they stand, with the usual lag.
 
@@ -94,49 +122,43 @@ Functions 3 and 4 read registers, and 6 and 16 write them. Functions 1 and 2 rea
 | 3 | It's malformed, or a value is out of range |
 | 4 | It turns the heater on or up when that's uncovered or will be by the next tick, turns on what a trip holds off, or resets a trip whose mark is still passed |
 
+### What a write means
 A write is judged as a whole, so one write can reset a trip and restart what it stopped.
 
 Writing back what a control's holding entry reads now leaves that control exactly as it is, and the interlocks judge it as unchanged. So a valve at 12.5% that reads as 13 stays at 12.5% when a screen writes back its block. There's one limit: writing what 0 or 100% reads as means exactly that, even if the scaling rounds it. A valve at 0.04% that reads as 0 is shut by writing 0, and one at 99.96% that reads as 100% is opened fully.
 
 Controls are kept to a billionth of a percent. A `float32` that would be kept as 0%, though it isn't the number that 0% reads as, is out of range and gets exception 3. That goes for either sign, and 0 and -0 are one number. With no scale or offset, this catches every whole percent from 1 to 100 that's sent with its words swapped, such as `0000 4248` for 50. It doesn't catch every swapped float, since some are other settings that are in range.
 
-## What's proved
-**Requests,** for any map and any state of the tank, from the bytes of the request to those of the reply:
-- A request gets an exception just when the table above says so, and gets that one. Every other request is carried out, and working out a reply never panics.
-- A write that gets an exception changes nothing. Any other write sets each control that it covers to the value asked for, resets just the trips that it names, and changes nothing else.
-- Coils and registers are refused by the same interlocks. Writing back what writable coils read now is accepted, and changes nothing.
-- Writing back what a control's registers read now leaves it as it is, and doesn't count as turning the heater up, unless they read as 0 or 100%.
-- A write of registers that's carried out sets a control to 0 just if it sends the number that 0% reads as.
-- A read never covers half of a value, and all of its words or bits show one state of the tank. With `fill_gaps`, each unused address in it reads as 0.
-- A read that succeeds without `fill_gaps` gives the same words or bits with it. The setting makes no difference to a write.
-- Each bit reads as the table of bits says, and spare bits are 0. So a `ready` lamp is lit just when the interlocks would accept 100% for that control alone.
-- Each register holds its own point's value, with its entry's type, scaling and word order, and each trip has its own bit. The scaling is done in 64-bit floats, so a value that scales to exactly a half may round either way.
-- A frame is accepted just if its protocol id and length are right, and its reply has the same transaction and unit ids.
+## What's proved, and what's only tested
+`stet prove` checks the proofs, and `stet test --scripts` runs the tests. The proofs hold for any map and any state of the tank, and take one request or one tick at a time.
 
-**The map:**
-- It has just the rows of its file, and fills gaps just if the file says so. No entries overlap, no point is written by two coils or by two holding entries, and every value that a point can take fits its registers.
-- Every `on` and every mark is in range and has a use, and there are at most 1,000 switches.
-- An entry is refused only for a reason that's given above or in NOTES.md. Judging that a type and scale can't show a range is only tested.
+### The three promises
+These are proved, from the bytes of a request to those of its reply.
 
-**The tank:**
-- The heater is never on while it's uncovered.
-- A trip latches just when the table of trips says, and keeps off what it shut off. Time never resets a trip, and moves no other control.
-- Each tick changes the volume by just what the valves pass, as far as there's liquid and room, and the tank never overflows. What each valve passes is rounded to a billionth of a litre.
-- Each inlet blends in its own liquid by volume, to 16 decimal places of a degree or a percent for each inlet in each tick. The blend lies within the range of what was in the tank and what the open inlets bring.
-- The room, the heater and the probe move at the rates above, at every power and speed, to 16 decimal places in each tick.
-- A tick that leaves the tank empty doesn't move the concentration that's shown, or a switch on it, and moves the temperature that's shown only toward the room's.
-- When the tank catches up with the clock, it runs one tick for each 100 ms that's due. It does so before each request is answered.
-- Every switch is judged by its marks at the start and after each tick. A request that finds no tick due moves no switch.
+1. **A write takes effect completely, or changes nothing.** One that gets an exception changes nothing. Any other sets each control that it covers to the value asked for, resets just the trips that it names, and changes nothing else.
+2. **A value in two registers is always read from one instant.** A read never covers half of a value, and all of its words or bits show one state of the tank.
+3. **The heater is refused whenever the level would leave it uncovered.** No write can turn it on or up when it's uncovered, or will be by the next tick. It's never on while it's uncovered, even if the level falls later.
 
-**Where the proofs stop.** They take one tick or one request at a time. These are only tested:
-- reading the map file's JSON, and that a file of sound entries loads as a whole
-- that what a write changes is kept for the next request
-- that the tank keeps to real time and loses none of it, whether it's polled often or left idle
-- that a switch comes out the same over a whole run, however often it's read
-- that the rounding of temperatures and concentrations doesn't add up as the ticks go by
-- reading frames from the socket, sending each reply, and closing after a minute of silence
-- that callers who act at once take turns, which rests on Stet's shared state
+That callers who act at once take turns rests on Stet's shared state, and is only tested.
 
-The tests include a plain model of the tank with its registers and bits, a run of the built server with the largest map and 100 callers, another that polls every address of a map with gaps, and one in which 100 callers write back 1,000 inlets.
+### What else is proved
+- **Replies.** A request gets an exception just when the table of exceptions says so, and gets that one. Coils and registers meet the same interlocks, and working out a reply never panics. A frame is accepted just if its protocol id and length are right, and its reply has the same transaction and unit ids.
+- **Reads.** Each register and bit shows its own point as the tables above say, and spare bits are 0. The scaling is done in 64-bit floats, so a value that scales to exactly a half may round either way. `fill_gaps` makes unused addresses read as 0, and changes no write, nor any read that succeeds without it.
+- **Writing back.** Writing back what writable coils read now is accepted, and changes nothing. Writing back what a control's registers read now leaves it as it is, and doesn't count as turning the heater up, unless they read as 0 or 100%. A write of registers that's carried out sets a control to 0 just if it sends the number that 0% reads as.
+- **The map.** A map that loads has just the rows of its file, and fills gaps just if the file says so. No entries overlap, no point is written by two coils or by two holding entries, and every value that a point can take fits its registers. Every `on` and every mark is in range and has a use, and there are at most 1,000 switches. An entry is refused only for a reason that's given above or in NOTES.md.
+- **Trips and switches.** A trip latches just when the table of trips says, and keeps off what it shut off. Time resets no trip, and moves no other control. Every switch is judged by its marks at the start and after each tick, and a request that finds no tick due moves none.
+- **The liquid.** Each tick changes the volume by just what the valves pass, as far as there's liquid and room, so the tank never overflows. What a valve passes is rounded to a billionth of a litre. Each inlet blends in by volume, and the blend lies within the range of what was in the tank and what the open inlets bring. The room, the heater and the probe move at the rates above, in an empty tank too. Each inlet's blending, and each of those moves, is right to 16 decimal places in each tick.
+- **The clock.** Before each request is answered, the tank runs one tick for each 100 ms that's due.
 
-The limits on `plant` are checked at run time, as the file is read. Nothing checks that `main` starts the task which ticks an idle tank. Without it, the first reply after a long quiet would be slow, and with hundreds of inlets the tank could fall too far behind to answer.
+### What's only tested
+- The map file's JSON is read correctly, and a file of sound entries loads as a whole. The limits on `plant` are checked at run time, as the file is read.
+- A type and scale are refused only if they can't show a point's range.
+- What a write changes is kept for the next request.
+- The tank keeps to real time and loses none of it, whether it's polled often or left idle.
+- A switch comes out the same over a whole run, however often it's read.
+- The rounding of temperatures and concentrations doesn't add up as the ticks go by.
+- Frames are read from the socket, each reply is sent, and a minute of silence closes a connection.
+
+The tests compare the tank, its registers and its bits with a plain model. They also run the built server on the largest map with 100 callers, poll every address of a map with gaps, and have 100 callers write back 1,000 inlets.
+
+Nothing checks that `main` starts the task which ticks an idle tank. Without it, the first reply after a long quiet would be slow, and with hundreds of inlets the tank could fall too far behind to answer.
